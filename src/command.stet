@@ -1,0 +1,34 @@
+// What a player can type.
+
+pub type Command = say(Text) | help | quit
+
+pub type BadCommand = unprintable | unknown | usage(Text)
+
+pub BadCommand is Shown {
+  fn text(self) -> Text {
+    match self {
+      :unprintable => "That line has a character that can't be shown."
+      :unknown => "That isn't a command. Type: help"
+      :usage(example) => "Type it like this: {example}"
+    }
+  }
+}
+
+pub fn parse(line: [u8]) -> Command {
+  text = (line.utf8() else fail BadCommand.unprintable).replace("\t", " ")
+
+  // With a control character, such as CR, one player's words could pass for the server's.
+  for c in text.chars {
+    if c.is_unsafe_to_print() { fail BadCommand.unprintable }
+  }
+
+  (verb, after_verb) = text.trim().cut(' ')
+  rest = (after_verb else "").trim()
+  match verb.lower_ascii() {
+    "say" if rest.is_empty() => fail BadCommand.usage("say hello")
+    "say" => :say(rest)
+    "help" => :help
+    "quit" if rest.is_empty() => :quit
+    else => fail BadCommand.unknown
+  }
+}

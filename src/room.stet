@@ -1,0 +1,68 @@
+// The state that all connections share, and who is told what when it changes.
+import shared_state { SharedState, Table, Tx, Visitor }
+import tasks
+import ./command { Command }
+
+const max_outbox_size = 64 << 10  // A player who falls further behind than this is disconnected.
+const output_added = tasks.Notify.new()
+
+const help = """
+  say TEXT        talk
+  quit            leave
+  """
+
+// What a player has yet to be sent. If `is_last` is set, the connection ends after that.
+pub data Outbox { text: Text = "", is_last: Bool = false }
+
+pub shared port Shared = SharedState<Room>
+pub type Room { outboxes: Table<Text, Outbox> = Table() }
+
+fn Room.visit_tables(edit self, edit visitor: Visitor) { @outboxes.visit(edit visitor) }
+
+pub fn new() -> SharedState<Room> { shared_state.new(Room {}, Room.visit_tables) }
+
+// Returns false if the name is taken.
+pub fn Room.join(edit self, edit tx: Tx, name: Str) -> Bool {
+  if @outboxes.has(name) { return false }
+  @outboxes.put(name, Outbox {})
+  @tell_everyone(edit tx, "* {name} joined.")
+  true
+}
+
+pub fn Room.leave(edit self, edit tx: Tx, name: Str) {
+  @outboxes.remove(name)
+  @tell_everyone(edit tx, "* {name} left.")
+}
+
+pub fn Room.run(edit self, edit tx: Tx, name: Str, typed: Command) {
+  match typed {
+    :say(text) => @tell_everyone(edit tx, "<{name}> {text}")
+    :help => @tell(edit tx, name, help)
+    :quit => {
+      @tell(edit tx, name, "Goodbye.")
+      @outboxes.at_to_edit(name).is_last = true
+    }
+  }
+}
+
+pub fn Room.tell(edit self, edit tx: Tx, name: Str, text: Str) {
+  edit outbox = @outboxes.at_to_edit(name)
+  if outbox.is_last { return }
+  outbox.is_last = outbox.text.size + text.size > max_outbox_size
+  outbox.text.add(if outbox.is_last { "! You fell too far behind." } else { text })
+  outbox.text.push('\n')
+  tx.wake_all(output_for(name))
+}
+
+fn Room.tell_everyone(edit self, edit tx: Tx, text: Str) {
+  for name in @outboxes.keys() { @tell(edit tx, name, text) }
+}
+
+// What a player's task waits on until `has_output` is true.
+pub fn output_for(name: Str) -> tasks.Notify { output_added.derive_from_text(name) }
+
+pub fn Room.has_output(self, name: Str) -> Bool { @outboxes.at(name).text != "" }
+
+pub fn Room.take_outbox(edit self, name: Str) -> Outbox {
+  replace(edit @outboxes.at_to_edit(name), Outbox {})
+}
