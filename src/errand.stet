@@ -1,0 +1,95 @@
+// An errand's words, and how close a guess comes to them.
+
+// These words don't have to be guessed. Every other word of an errand is a key word.
+const little_words: List<Text> = [
+  "A", "AN", "AND", "AT", "BY", "FOR", "FROM", "HER", "HIS", "IN", "INTO", "IS", "IT", "MY", "OF",
+  "OFF", "ON", "OR", "OUR", "OUT", "SOME", "THE", "THEIR", "TO", "UP", "WITH", "YOUR",
+]
+
+// How a singular's ending changes in the plural. A few non-words come out too, which does no harm.
+const endings: List<(Text, Text)> = [
+  ("", "S"),
+  ("Y", "IES"),
+  ("F", "VES"),
+  ("FE", "VES"),
+  ("X", "XES"),
+  ("SS", "SSES"),
+  ("CH", "CHES"),
+  ("SH", "SHES"),
+  ("TO", "TOES"),
+]
+
+const between_words = ascii_set_where(c => not c.is_letter() and c != '\'')
+
+// A word in capitals. Its variants are both forbidden in the note and accepted in the guess.
+pub data Word { text: Text, is_key: Bool, variants: List<Text> }
+
+pub data Errand { text: Text, words: List<Word> }
+
+pub type BadErrand = bad_character | no_key_word
+
+pub BadErrand is Shown {
+  fn text(self) -> LogLine {
+    match self {
+      :bad_character => "an errand may only have the letters A to Z, spaces and punctuation"
+      :no_key_word => "an errand needs a word to guess, besides little ones such as \"the\""
+    }
+  }
+}
+
+pub fn parse(text: Str) -> Errand {
+  if text.bytes.any(byte => byte is not ' '..='~' or byte.is_digit()) {
+    fail BadErrand.bad_character
+  }
+
+  words = words_in(text)
+  if not words.any(word => word.is_key) { fail BadErrand.no_key_word }
+  Errand { text, words }
+}
+
+// Returns each word once. "Vicar's" counts as VICAR.
+fn words_in(sentence: Str) -> List<Word> {
+  var words = List<Word>()
+  for part in sentence.upper_ascii().split_in(between_words) {
+    text = part.trim_suffix("'S").replace("'", "")
+    if text.is_empty() { continue }
+    is_key = not little_words.has(text)
+    words.push_unique(Word { text, is_key, variants: if is_key { variants_of(text) } else { [] } })
+  }
+
+  words
+}
+
+// Returns the word's plural if it's singular, and its singular if it's plural.
+fn variants_of(word: Str) -> List<Text> {
+  var variants = List<Text>()
+  for (singular, plural) in endings {
+    if word.strip_suffix(singular) is some(stem) { variants.push(stem + plural) }
+    if word.strip_suffix(plural) is some(stem) and not word.ends_with("SS") {
+      variants.push(stem + singular)
+    }
+  }
+
+  variants.filter(variant => variant.size >= 3)  // Or "bus" would forbid BU.
+}
+
+pub fn Errand.key_word_count(self) -> Int { @words.count(word => word.is_key) }
+
+// How many of the errand's key words a guess has: all, some or none.
+pub table Verdict | points: Int {
+  right           | 3
+  partly_right    | 1
+  wrong           | 0
+}
+
+// Returns none if the guess has no key word, or more than the errand has, since a long list of
+// words would be sure to hit some.
+pub fn Errand.judge(self, guess: Str) -> Verdict? {
+  guessed = words_in(guess).filter(word => word.is_key).map(word => word.text)
+  if not 1 <= guessed.size <= @key_word_count() { return none }
+
+  found = @words.count(word => word.is_key and guessed.any(text => word.is_spelled(text)))
+  if found == @key_word_count() { :right } else if found > 0 { :partly_right } else { :wrong }
+}
+
+fn Word.is_spelled(self, text: Str) -> Bool { @text == text or @variants.has(text) }

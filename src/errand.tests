@@ -1,0 +1,37 @@
+test "an errand's words are found once each, without their punctuation" {
+  words = parse("Re-pot the vicar's fern, the FERN!").words
+  expect words.map(word => word.text) == ["RE", "POT", "THE", "VICAR", "FERN"]
+  expect words.map(word => word.is_key) == [true, true, false, true, true]
+}
+
+expect parse("visit the café") fails :bad_character
+expect parse("buy 12 eggs") fails :bad_character
+expect parse("to the ...") fails :no_key_word
+
+test "a guess is judged by its key words, in any order or case" {
+  chore = parse("feed the cat")
+  expect chore.judge(each("feed the cat", "CAT, feed!", "feed my cats")) == :right
+  expect chore.judge(each("wash the cat", "feed", "cat cat", "cat cats")) == :partly_right
+  expect chore.judge(each("walk the dog", "feedcat", "cattle feeder")) == :wrong
+}
+
+test "a guess can't be empty, or a list of tries" {
+  expect parse("feed the cat").judge(each("", "?", "the", "feed cat dog", "feed cat/dog")) is none
+}
+
+test "a singular and its plural count as the same word" {
+  (one, many) = each(
+    ("egg", "eggs"),
+    ("berry", "berries"),
+    ("dish", "dishes"),
+    ("leaf", "leaves"),
+    ("knife", "knives"),
+    ("potato", "potatoes"),
+    ("glass", "glasses"),
+  )
+  expect parse(one).judge(many) == :right
+  expect parse(many).judge(one) == :right
+}
+
+expect not variants_of("MOSS").has("MOS")
+expect not variants_of("BUS").has("BU")
