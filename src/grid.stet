@@ -8,8 +8,9 @@ pub const slime: Mark = '~'  // What a snail leaves on a square. A writer can't 
 const column_labels = "    a b c d e f g h i j"
 const border = "  +---------------------+"
 
-// What one square holds. ASCII keeps the columns lined up, and has no look-alike alphabets.
-pub type Mark = u8 where ' ' <= it <= '~'
+// What one square holds. ASCII keeps the columns lined up, and with only capitals there's one way
+// to spell a word.
+pub type Mark = u8 where ' ' <= it <= '~' and it is not 'a'..='z'
 pub type Column = Int where 0 <= it < width
 pub type Row = Int where 0 <= it < height
 

@@ -30,9 +30,11 @@ expect lay_out("a/b/c/d/e") fails :too_many_rows(5)
 expect lay_out("c~t") fails :bad_character
 expect lay_out("c\u{430}t") fails :bad_character  // That's a Cyrillic a.
 
-test "any printable text is laid out whole and in order, or refused" (marks: List<Mark>) {
+type Printable = u8 where ' ' <= it <= '~'
+
+test "any printable text is laid out whole and in order, or refused" (typed: List<Printable>) {
   var text = ""
-  for mark in marks { text.push(mark) }
+  for byte in typed { text.push(byte) }
   page = lay_out(text) catch _ { return }
 
   var written = ""

@@ -1,0 +1,81 @@
+// The rule that a note can't use its errand's own words.
+import ./errand { Errand, Word }
+import ./grid { Grid, Square, area, width }
+
+// A page that has been checked against its errand.
+pub type Note { pub readonly errand: Errand, pub readonly page: Grid }
+  claim avoids_errand(@page, @errand)
+
+// The squares from `start` up to `end`, in reading order.
+data Span { start: Int, end: Int }
+
+pub type ForbiddenWord { pub readonly spelling: Text, span: Span }
+
+pub ForbiddenWord is Shown {
+  fn text(self) -> Text {
+    (first, last) = (Square.numbered(@span.start), Square.numbered(@span.end - 1))
+    "The letters from {first} to {last} spell {@spelling}, which is forbidden."
+  }
+}
+
+pub fn Note.new(take errand: Errand, page: Grid) -> Note fails ForbiddenWord {
+  claim succeeds == avoids_errand(page, errand)
+  claim if succeeds { result.page == page and result.errand == errand }
+
+  for word in errand.words { check_word(page, word) }
+  Note { errand, page }
+}
+
+fn check_word(page: Grid, word: Word) fails ForbiddenWord {
+  claim succeeds == avoids_word(page, word)
+
+  check_spelling(page, word.text, word.is_key)
+  for variant in word.variants { check_spelling(page, variant, word.is_key) }
+}
+
+// Tries every span of the grid, shortest first for each end, so that the one reported is tight.
+fn check_spelling(page: Grid, spelling: Str, is_key: Bool) fails ForbiddenWord {
+  claim succeeds == avoids_spelling(page, spelling, is_key)
+
+  for end in 1..area + 1 {
+    for start in reverse 0..end {
+      if not is_key and not (is_word_edge(page, start) and is_word_edge(page, end)) { continue }
+      if page.marks[start..end].filter(mark => mark.is_letter()) == spelling.bytes {
+        fail ForbiddenWord { spelling, span: Span { start, end } }
+      }
+    }
+  }
+}
+
+// Whether a word can begin or end just before this square.
+fn is_word_edge(page: Grid, index: Int) -> Bool {
+  index % width == 0 or not page.marks[index - 1].is_letter() or not page.marks[index].is_letter()
+}
+
+pub spec fn avoids_errand(page: Grid, errand: Errand) -> Bool {
+  every word in errand.words { avoids_word(page, word) }
+}
+
+spec fn avoids_word(page: Grid, word: Word) -> Bool {
+  avoids_spelling(page, word.text, word.is_key)
+    and every variant in word.variants { avoids_spelling(page, variant, word.is_key) }
+}
+
+// No run of squares spells the word, once all but its letters are left out. The exception is a
+// little word that's part of a longer one, as THE is of OTHER.
+spec fn avoids_spelling(page: Grid, spelling: Str, is_key: Bool) -> Bool {
+  every end in 1..area + 1 {
+    every start in 0..end {
+      if page.marks[start..end].filter(mark => mark.is_letter()) == spelling.bytes {
+        not is_key and (is_inside_word(page, start) or is_inside_word(page, end))
+      }
+    }
+  }
+}
+
+spec fn is_inside_word(page: Grid, index: Int) -> Bool {
+  0 < index < area
+    and (index - 1) / width == index / width
+    and 'A' <= page.marks[index - 1] <= 'Z'
+    and 'A' <= page.marks[index] <= 'Z'
+}

@@ -1,0 +1,61 @@
+fn write(chore: Str, text: Str) -> Note { Note(errand.parse(chore), grid.lay_out(text)) }
+
+test "a key word is refused however it's split or hidden" {
+  text = each(
+    "cat",
+    "CaT",
+    "c a t",
+    "c.a-t!",
+    "c_a_t",
+    "c1a2t",
+    "ca/t",
+    "c//a/t",
+    "scatter",
+    "magic atom",
+  )
+  expect write("feed the cat", text) fails ForbiddenWord { spelling: "CAT", .. }
+}
+
+test "a word is refused in the first and last squares of the grid" {
+  text = each("c{".".repeat(37)}at", "{"x".repeat(37)}cat")
+  expect write("feed the cat", text) fails ForbiddenWord { spelling: "CAT", .. }
+}
+
+test "a little word is refused when it stands by itself, split or not" {
+  text = each("the pet", "t h e pet", "pet,t-he", "th/e", "kittycorns/the", "kitten the/pet")
+  expect write("feed the cat", text) fails ForbiddenWord { spelling: "THE", .. }
+}
+
+test "other words are allowed, even with a little word inside" {
+  text = each("other pet", "them", "get help", "cart", "tac", "fed")
+  expect write("feed the cat", text).page == grid.lay_out(text)
+}
+
+expect write("buy eggs", "an egg") fails ForbiddenWord { spelling: "EGG", .. }
+expect write("pick a berry", "berries") fails ForbiddenWord { spelling: "BERRIES", .. }
+
+test "a refusal says where the word is" {
+  _ = write("feed the cat", "my magic... atom") catch ForbiddenWord(why) {
+    expect "{why}" == "The letters from e2 to b3 spell CAT, which is forbidden."
+    return
+  }
+
+  expect false
+}
+
+// With so few letters, a word often turns up by chance.
+table Key | typed: Str {
+  o       | "o"
+  x       | "X"
+  dot     | "."
+  blank   | "_"
+}
+
+test "a note is refused just when its letters, run together, have the key word" (keys: List<Key>) {
+  text = keys.first_items(area).map(key => key.typed).join("")
+  if text.upper_ascii().replace(".", "").replace("_", "").contains("OXO") {
+    expect write("oxo", text) fails ForbiddenWord { .. }
+  } else {
+    expect write("oxo", text).page == grid.lay_out(text)
+  }
+}
