@@ -1,0 +1,150 @@
+// One note's journey: it's written, nibbled, guessed at and revealed. The round's secrets are
+// private to this module, and only leave it through `view`.
+import ./errand { Errand, Verdict }
+import ./grid { Grid, Square, slime }
+import ./note { Note }
+import ./snails { Snails, is_crossed }
+
+pub type Role = writer | snail | guesser | onlooker
+
+pub data Guess { text: Text, verdict: Verdict }
+
+type Stage = writing | nibbling | guessing | over
+
+// While the stage is `writing`, the note is the writer's draft.
+pub type Round {
+  errand: Errand,
+  snails: Snails,
+  stage: Stage = :writing,
+  note: Note? = none,
+  pub readonly guess: Guess? = none,
+}
+  claim if @note is some(written) { written.errand == @errand }
+  claim if @stage is :nibbling | :guessing { @note is not none }
+  claim if @guess is not none { @stage is :over }
+
+pub type Refusal = not_your_turn | no_note | no_guess | guess_size(key_words: Int)
+
+pub Refusal is Shown {
+  fn text(self) -> Text {
+    match self {
+      :not_your_turn => "It isn't your turn to do that. Type: look"
+      :no_note => "Write something first."
+      :no_guess => "Make a guess first."
+      :guess_size(key_words) =>
+        "Guess at least one word and at most {key_words}, not counting little ones such as \"the\"."
+    }
+  }
+}
+
+pub fn Round.new(take errand: Errand, take snails: Snails) -> Round { Round { errand, snails } }
+
+// Whose turn it is, or none once the round is over.
+pub fn Round.turn(self) -> Role? {
+  match @stage {
+    :writing => :writer
+    :nibbling => :snail
+    :guessing => :guesser
+    :over => none
+  }
+}
+
+// Replaces the draft.
+pub fn Round.write(edit self, role: Role, text: Str) {
+  claim if succeeds { role is :writer and old @stage is :writing } else { self == old self }
+
+  if role is not :writer or @stage is not :writing { fail Refusal.not_your_turn }
+  @note = Note(@errand, grid.lay_out(text))
+}
+
+pub fn Round.crawl(edit self, role: Role, trail: [Square]) {
+  claim if succeeds { role is :snail and old @stage is :nibbling } else { self == old self }
+  claim @note == old @note
+
+  if role is not :snail or @stage is not :nibbling { fail Refusal.not_your_turn }
+  @snails.crawl(trail)
+  if @snails.hungry() == 0 { @end_turn() }
+}
+
+pub fn Round.make_guess(edit self, role: Role, text: Str) {
+  claim if succeeds {
+    role is :guesser and old @stage is :guessing and @stage is :over
+  } else {
+    self == old self
+  }
+
+  claim @note == old @note
+
+  if role is not :guesser or @stage is not :guessing { fail Refusal.not_your_turn }
+  verdict = @errand.judge(text) else fail Refusal.guess_size(@errand.key_word_count())
+  @end_turn()
+  @guess = Guess { text, verdict }
+}
+
+// The writer posts the draft, or the snails leave the rest uneaten.
+pub fn Round.finish(edit self, role: Role) {
+  claim if succeeds { (old self).turn() == role } else { self == old self }
+  claim @note == old @note
+
+  if @turn() != role { fail Refusal.not_your_turn }
+  if @note is none { fail Refusal.no_note }
+  if role is :guesser { fail Refusal.no_guess }
+  @end_turn()
+}
+
+// Moves on with whatever has been done so far.
+pub fn Round.end_turn(edit self) {
+  claim @stage is :over or Int(@stage) > Int(old @stage)
+  claim @note == old @note
+
+  @stage = match @stage {
+    :writing if @note is not none => :nibbling
+    :nibbling => :guessing
+    :writing | :guessing | :over => :over
+  }
+}
+
+pub data Mail { original: Grid, remains: Grid }
+
+// All that one role may see of a round.
+pub type View =
+  | composing(errand: Errand, draft: Grid?)
+  | lurking(errand: Errand)
+  | awaiting_note
+  | nibbling(errand: Errand, remains: Grid, hungry: Int)
+  | awaiting_delivery
+  | delivered(remains: Grid, key_words: Int)
+  | revealed(errand: Errand, mail: Mail?, guess: Guess?)
+
+pub fn Round.view(self, role: Role) -> View {
+  // Those who don't know the errand see only the delivery, until it's too late to guess.
+  claim if role is :guesser | :onlooker and @turn() is not none {
+    result is :awaiting_note | :awaiting_delivery | :delivered(_, _)
+  }
+
+  // The delivery is the note itself, square for square, apart from what the snails crossed.
+  claim (result is :delivered(_, _)) == (@stage is :guessing)
+  claim if result is :delivered(remains, _) {
+    @note is some(written) and every square: Square {
+      remains.at(square)
+        == if is_crossed(@snails.trails, square) { slime } else { written.page.at(square) }
+    }
+  }
+
+  match (@stage, role) {
+    (:writing, :writer) => :composing(@errand, @note?.page)
+    (:writing, :snail) => :lurking(@errand)
+    (:writing, :guesser | :onlooker) => :awaiting_note
+    (:nibbling, :writer | :snail) => :nibbling(@errand, @remains(), @snails.hungry())
+    (:nibbling, :guesser | :onlooker) => :awaiting_delivery
+    (:guessing, _) => :delivered(@remains(), @errand.key_word_count())
+    (:over, _) => {
+      mail = @note.map(written => Mail { original: written.page, remains: @remains() })
+      :revealed(@errand, mail, @guess)
+    }
+  }
+}
+
+fn Round.remains(self) -> Grid {
+  @snails.remains(@note?.page else panic("only a written note has remains"))
+}

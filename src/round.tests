@@ -1,0 +1,77 @@
+const corner: List<Square> = [Square { column: 0, row: 0 }, Square { column: 1, row: 0 }]
+
+fn chore() -> Errand { errand.parse("feed the cat") }
+
+// Plays a round as far as `stage`.
+fn round_at(stage: Stage) -> Round {
+  var round = Round(chore(), Snails(2, 3))
+  if stage is :writing { return round }
+  round.write(:writer, "puss wants fish")
+  round.finish(:writer)
+  if stage is :nibbling { return round }
+  round.crawl(:snail, corner)
+  round.finish(:snail)
+  if stage is :guessing { return round }
+  round.make_guess(:guesser, "feed fish")
+  round
+}
+
+test "the remains are delivered, and after the guess the original is shown" {
+  original = grid.lay_out("puss wants fish")
+  var remains = original
+  remains.marks[0] = '~'
+  remains.marks[1] = '~'
+  expect round_at(:guessing).view(:guesser) == :delivered(remains, 2)
+
+  guess = Guess { text: "feed fish", verdict: :partly_right }
+  expect round_at(:over).view(each(Role.all))
+    == :revealed(chore(), Mail { original, remains }, guess)
+}
+
+test "a refused note leaves the earlier draft, which only the writer sees" {
+  var round = round_at(:writing)
+  expect round.finish(:writer) fails :no_note
+  round.write(:writer, "first")
+  round.write(:writer, "second")
+  expect round.write(:writer, "c.a.t") fails note.ForbiddenWord { .. }
+  expect round.view(:writer) == :composing(chore(), grid.lay_out("second"))
+  expect round.view(:snail) == :lurking(chore())
+}
+
+test "the mail is delivered when the last snail has eaten" {
+  var round = round_at(:nibbling)
+  round.crawl(:snail, corner)
+  expect round.turn() == :snail
+  round.crawl(:snail, corner)
+  expect round.turn() == :guesser
+}
+
+test "a refused guess isn't used up" {
+  var round = round_at(:guessing)
+  expect round.finish(:guesser) fails :no_guess
+  expect round.make_guess(:guesser, "feed cat dog") fails :guess_size(2)
+  round.make_guess(:guesser, "feed cat")
+  expect round.guess?.verdict == :right
+}
+
+test "a round with no note ends with the writer's turn" {
+  var round = round_at(:writing)
+  round.end_turn()
+  expect round.view(:guesser) == :revealed(chore(), none, none)
+}
+
+test "nobody acts out of turn" {
+  (stage, role) = (each(Stage.all), each(Role.all))
+  var round = round_at(stage)
+  if (stage, role) is not (:writing, :writer) {
+    expect round.write(role, "hi") fails Refusal.not_your_turn
+  }
+
+  if (stage, role) is not (:nibbling, :snail) {
+    expect round.crawl(role, corner) fails Refusal.not_your_turn
+  }
+
+  if (stage, role) is not (:guessing, :guesser) {
+    expect round.make_guess(role, "cat") fails :not_your_turn
+  }
+}
