@@ -1,5 +1,7 @@
 // An errand's words, and how close a guess comes to them.
 
+const max_size = 200  // The right guess has to fit on a player's line.
+
 // These words don't have to be guessed. Every other word of an errand is a key word.
 const little_words: List<Text> = [
   "A", "AN", "AND", "AT", "BY", "FOR", "FROM", "HER", "HIS", "IN", "INTO", "IS", "IT", "MY", "OF",
@@ -26,11 +28,12 @@ pub data Word { text: Text, is_key: Bool, variants: List<Text> }
 
 pub data Errand { text: Text, words: List<Word> }
 
-pub type BadErrand = bad_character | no_key_word
+pub type BadErrand = too_long | bad_character | no_key_word
 
 pub BadErrand is Shown {
   fn text(self) -> LogLine {
     match self {
+      :too_long => "an errand may have at most {max_size} characters"
       :bad_character => "an errand may only have the letters A to Z, spaces and punctuation"
       :no_key_word => "an errand needs a word to guess, besides little ones such as \"the\""
     }
@@ -38,6 +41,7 @@ pub BadErrand is Shown {
 }
 
 pub fn parse(text: Str) -> Errand {
+  if text.size > max_size { fail BadErrand.too_long }
   if text.bytes.any(byte => byte is not ' '..='~' or byte.is_digit()) {
     fail BadErrand.bad_character
   }

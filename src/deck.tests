@@ -1,0 +1,16 @@
+test "every errand is dealt before any comes up again" (seed: u64) {
+  var deck = parse("\u{feff}# chores\r\nbake\r\n\r\n  mow  \nsweep", seed)
+  for _ in 0..3 {
+    expect List.filled_by(3, _ => deck.deal().text).sorted() == ["bake", "mow", "sweep"]
+  }
+}
+
+test "the order depends on the seed" {
+  var one = parse(standard_list, 1), other = parse(standard_list, 2)
+  expect one.deal() != other.deal()
+}
+
+expect parse("# nothing\n\n", 0) fails :empty
+expect parse("bake\n\nto the\n", 0) fails :bad_line(3, :no_key_word)
+expect parse("x".repeat(201), 0) fails :bad_line(1, :too_long)
+expect parse(standard_list, 0).errands.all(chore => chore.key_word_count() == 2)
