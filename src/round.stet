@@ -17,7 +17,7 @@ pub type Round {
   snails: Snails,
   stage: Stage = :writing,
   note: Note? = none,
-  pub readonly guess: Guess? = none,
+  guess: Guess? = none,
 }
   claim if @note is some(written) { written.errand == @errand }
   claim if @stage is :nibbling | :guessing { @note is not none }
@@ -66,7 +66,7 @@ pub fn Round.crawl(edit self, role: Role, trail: [Square]) {
   if @snails.hungry() == 0 { @end_turn() }
 }
 
-pub fn Round.make_guess(edit self, role: Role, text: Str) {
+pub fn Round.make_guess(edit self, role: Role, text: Str) -> Verdict {
   claim if succeeds {
     role is :guesser and old @stage is :guessing and @stage is :over
   } else {
@@ -79,6 +79,7 @@ pub fn Round.make_guess(edit self, role: Role, text: Str) {
   verdict = @errand.judge(text) else fail Refusal.guess_size(@errand.key_word_count())
   @end_turn()
   @guess = Guess { text, verdict }
+  verdict
 }
 
 // The writer posts the draft, or the snails leave the rest uneaten.

@@ -12,7 +12,7 @@ fn round_at(stage: Stage) -> Round {
   round.crawl(:snail, corner)
   round.finish(:snail)
   if stage is :guessing { return round }
-  round.make_guess(:guesser, "feed fish")
+  _ = round.make_guess(:guesser, "feed fish")
   round
 }
 
@@ -50,7 +50,7 @@ test "a refused guess isn't used up" {
   var round = round_at(:guessing)
   expect round.finish(:guesser) fails :no_guess
   expect round.make_guess(:guesser, "feed cat dog") fails :guess_size(2)
-  round.make_guess(:guesser, "feed cat")
+  expect round.make_guess(:guesser, "feed cat") == :right
   expect round.guess?.verdict == :right
 }
 

@@ -1,0 +1,149 @@
+// The players, their teams and the score, from one round to the next.
+import ./deck { Deck }
+import ./grid { Square }
+import ./round { Role, Round, View }
+import ./snails { Snails }
+
+pub const min_team_size = 2  // A writer and a guesser.
+
+pub table Team | title: Str {
+  lettuce      | "Lettuce"
+  radish       | "Radish"
+}
+
+pub fn Team.other(self) -> Team {
+  if self is :lettuce { :radish } else { :lettuce }
+}
+
+pub type Turns = Int where it >= 1
+
+// `turns` is how many times each team plays the villagers.
+pub data Rules { turns: Turns, snail_count: snails.Count, appetite: snails.Count }
+
+pub data Player { name: Text, team: Team, role: Role }
+
+pub type Game {
+  pub readonly rules: Rules,
+  deck: Deck,
+  pub readonly players: List<Player> = [],  // Whoever has waited longest to write comes first.
+  pub readonly round_number: Size = 0,
+  round: Round? = none,
+  scores: [Int; 2] = [0, 0],
+}
+
+pub type Move = write(Text) | crawl(List<Square>) | guess(Text) | done
+
+pub type Refusal = round_under_way | no_round | too_few_players
+
+pub Refusal is Shown {
+  fn text(self) -> Text {
+    match self {
+      :round_under_way => "Wait until this round is over."
+      :no_round => "No round is under way. Type: start"
+      :too_few_players => "Each team needs {min_team_size} players. Type: who"
+    }
+  }
+}
+
+pub fn Game.new(rules: Rules, take deck: Deck) -> Game { Game { rules, deck } }
+
+pub fn Game.player(self, name: Str) -> Player { @players[@position_of(name)] }
+
+fn Game.position_of(self, name: Str) -> Int {
+  @players.find_where(player => player.name == name) else panic("only those who joined can play")
+}
+
+pub fn Game.score(self, team: Team) -> Int { @scores[Int(team)] }
+
+pub fn Game.villagers(self) -> Team {
+  if @round_number % 2 == 1 { :lettuce } else { :radish }
+}
+
+// Whose turn it is, or none between rounds.
+pub fn Game.turn(self) -> Role? { @round?.turn() }
+
+pub fn Game.is_over(self) -> Bool { @round_number / 2 == @rules.turns and @turn() is none }
+
+pub fn Game.view(self, name: Str) -> View? { @round?.view(@player(name).role) }
+
+// A newcomer only watches the round that's under way, since they may have just left it as a snail.
+pub fn Game.join(edit self, name: Str) {
+  team: Team = if @team_size(:radish) < @team_size(:lettuce) { :radish } else { :lettuce }
+  @players.push(Player { name, team, role: :onlooker })
+}
+
+fn Game.team_size(self, team: Team) -> Int { @players.count(player => player.team == team) }
+
+pub fn Game.leave(edit self, name: Str) {
+  @players.retain(player => player.name != name)
+  if @players.is_empty() { @reset() } else { @skip_empty_turns() }
+}
+
+pub fn Game.switch_team(edit self, name: Str) {
+  if @turn() is not none { fail Refusal.round_under_way }
+  edit player = @players[@position_of(name)]
+  player.team = player.team.other()
+}
+
+// After the last round, this begins a new game.
+pub fn Game.start_round(edit self) {
+  // Within a game, the teams take turns and keep their points.
+  claim if succeeds and not (old self).is_over() {
+    @villagers() != (old self).villagers() and @scores == old @scores
+  }
+
+  claim if succeeds {
+    every player in @players { (player.role is :snail) == (player.team != @villagers()) }
+  }
+
+  if @turn() is not none { fail Refusal.round_under_way }
+  if Team.all.any(team => @team_size(team) < min_team_size) { fail Refusal.too_few_players }
+  if @is_over() { @reset() }
+  @round_number += 1
+  @round = Round(@deck.deal(), Snails(@rules.snail_count, @rules.appetite))
+
+  villagers = @villagers()
+  for edit player in @players {
+    player.role = if player.team == villagers { :guesser } else { :snail }
+  }
+
+  position = @players.find_where(player => player.team == villagers) else panic("no team is empty")
+  writer = @players.remove(position)
+  @players.push(Player { ..writer, role: :writer })
+}
+
+pub fn Game.play(edit self, name: Str, move: Move) {
+  // Only a guess scores, and only for the villagers.
+  claim @score(@villagers().other()) == (old self).score(@villagers().other())
+  claim if fails or move is not :guess(_) { @scores == old @scores }
+
+  role = @player(name).role
+  villagers = @villagers()
+  if @turn() is none { fail Refusal.no_round }
+  edit current = @round else panic("a turn belongs to a round")
+  match move {
+    :write(text) => current.write(role, text)
+    :crawl(trail) => current.crawl(role, trail)
+    :done => current.finish(role)
+    :guess(text) => {
+      verdict = current.make_guess(role, text)
+      @scores[Int(villagers)] += verdict.points
+    }
+  }
+
+  @skip_empty_turns()
+}
+
+// The game doesn't wait for a role whose players have all left.
+fn Game.skip_empty_turns(edit self) {
+  edit current = @round else return
+  while current.turn() is some(role) and not @players.any(player => player.role == role) {
+    current.end_turn()
+  }
+}
+
+fn Game.reset(edit self) {
+  @round_number = 0
+  @round = none
+  @scores = [0, 0]
+}

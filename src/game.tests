@@ -1,0 +1,82 @@
+const names: List<Text> = ["ann", "bob", "cy", "di"]
+
+// Ann and cy are Lettuce, and bob and di are Radish.
+fn game_of_four() -> Game {
+  var game = Game(Rules { turns: 2, snail_count: 2, appetite: 3 }, deck.parse("feed the cat", 0))
+  for name in names { game.join(name) }
+  game
+}
+
+fn Game.named(self, role: Role) -> Text {
+  @players.first_where(player => player.role == role)?.name else panic("nobody has that role")
+}
+
+fn Game.post_note(edit self) {
+  @start_round()
+  @play(@named(:writer), :write("puss"))
+  @play(@named(:writer), :done)
+}
+
+fn Game.play_round(edit self, guess: Str) {
+  @post_note()
+  @play(@named(:snail), :done)
+  @play(@named(:guesser), :guess(guess))
+}
+
+test "teams and writers take turns, and a new game starts from nothing" {
+  var game = game_of_four(), writers = List<Text>()
+  for guess in ["feed cat", "walk dog", "cat", "feed"] {
+    expect not game.is_over()
+    game.play_round(guess)
+    writers.push(game.named(:writer))
+  }
+
+  expect writers == names
+  expect game.is_over()
+  expect (game.score(:lettuce), game.score(:radish)) == (4, 1)
+
+  game.start_round()
+  expect (game.round_number, game.scores) == (1, [0, 0])
+}
+
+test "a round needs two on each team, and teams are fixed while it lasts" {
+  var game = game_of_four()
+  expect game.play("ann", :done) fails Refusal.no_round
+  game.switch_team("ann")
+  expect game.start_round() fails :too_few_players
+  game.switch_team("bob")
+  game.start_round()
+  expect game.switch_team("ann") fails :round_under_way
+  expect game.start_round() fails :round_under_way
+}
+
+test "a snail who comes back as a villager can't guess" {
+  var game = game_of_four()
+  game.post_note()
+  game.play("bob", :done)
+  game.leave("ann")
+  game.leave("bob")
+  game.join("bob")
+  expect game.player("bob").team == game.villagers()
+  expect game.play("bob", :guess("feed cat")) fails round.Refusal.not_your_turn
+}
+
+test "a turn is skipped if all of its players have left" {
+  var game = game_of_four()
+  game.post_note()
+  game.leave("bob")
+  expect game.turn() == :snail
+  game.leave("di")
+  expect game.turn() == :guesser
+  game.leave("cy")
+  expect game.turn() is none
+}
+
+test "the game is forgotten when the last player leaves" {
+  var game = game_of_four()
+  game.play_round("feed cat")
+  for name in names { game.leave(name) }
+  game.join("eve")
+  expect game.view("eve") is none
+  expect game.scores == [0, 0]
+}
