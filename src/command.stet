@@ -1,6 +1,6 @@
 // What a player can type.
 
-pub type Command = say(Text) | help | quit
+pub type Command = who | switch | say(Text) | help | quit
 
 pub type BadCommand = unprintable | unknown | usage(Text)
 
@@ -27,6 +27,8 @@ pub fn parse(line: [u8]) -> Command {
   match verb.lower_ascii() {
     "say" if rest.is_empty() => fail BadCommand.usage("say hello")
     "say" => :say(rest)
+    "who" => :who
+    "switch" if rest.is_empty() => :switch
     "help" => :help
     "quit" if rest.is_empty() => :quit
     else => fail BadCommand.unknown

@@ -1,18 +1,36 @@
 import cli
+import io
 import net
 import tasks
 import server/listener
+import ./deck
+import ./game { Game, Rules }
 import ./room { Shared }
+import ./snails
 import ./talk
+
+const max_list_size = 1 << 20
 
 // Hosts Snails Ate the Mail, a word game for two teams. Players connect with nc or telnet.
 data Options is cli.Cli {
   listen: net.Address,  // where players connect
+  errands: cli.File?,  // your list of errands, one on each line, in place of the standard one
+  turns: game.Turns = 3,  // how many times each team plays the villagers
+  snails: snails.Count = 3,  // how many trails cross each note
+  appetite: snails.Count = 4,  // the most squares in one trail
 }
 
 fn main() {
   options = cli.read<Options>("snails")
-  with Shared = room.new() {
+  list = if options.errands is some(file) {
+    io.read_text(file.path(), max_list_size)
+  } else {
+    deck.standard_list
+  }
+
+  errands = deck.parse(list, Random.bytes(8).load_le64(0))
+  rules = Rules { turns: options.turns, snail_count: options.snails, appetite: options.appetite }
+  with Shared = room.new(Game(rules, errands)) {
     has_listened = listener.serve(
       options.listen.host,
       options.listen.port,

@@ -2,8 +2,16 @@
 import tasks
 import server/scenarios { checkpoint, close, send_sigterm, write_bytes }
 
+// Ann and cy join Lettuce, and bob and di join Radish.
+const four: [Str] = ["ann", "bob", "cy", "di"]
+
 fn with_server(scene: fn()) {
-  scenarios.run(main, settings: ["--listen", "127.0.0.1:8090"], scene)
+  scenarios.run(
+    main,
+    settings: ["--listen", "127.0.0.1:8090", "--errands", "list", "--turns", "1", "--snails", "2"],
+    files: [("list", "feed the cat\n")],
+    scene,
+  )
 }
 
 // Types a line on the named connection, and returns all that it hasn't read yet.
@@ -71,5 +79,24 @@ test "a shutdown says goodbye, and doesn't wait for idle players" with scenarios
     expect since.exit_codes() == [0]
     expect checkpoint().at - since.at < 4000
     expect receive("ann") == "The post office is closing. Goodbye.\n"
+  })
+}
+
+test "newcomers join the smaller team, and may switch" with scenarios {
+  with_server(() => {
+    join(four)
+    expect send("di", "switch") == "* di switched to Lettuce.\n"
+    expect send("di", "who") == "Lettuce (0 points): ann, cy, di\nRadish (0 points): bob\n"
+    expect send("eve", "eve").contains("* eve joined Radish.")
+  })
+}
+
+test "the server doesn't start with a bad list or a bad option" with scenarios {
+  scenarios.run(main, autostart: false, files: [("list", "bake\nto the\n")], () => {
+    bad_list = scenarios.run_command("--listen 127.0.0.1:8090 --errands list")
+    expect bad_list.exit_code == 1
+    expect bad_list.stderr.contains("line 2 of the list of errands: an errand needs a word")
+    expect scenarios.run_command("--listen 127.0.0.1:8090 --errands missing").exit_code == 1
+    expect scenarios.run_command("--listen 127.0.0.1:8090 --appetite 0").exit_code == 2
   })
 }

@@ -2,42 +2,50 @@
 import shared_state { SharedState, Table, Tx, Visitor }
 import tasks
 import ./command { Command }
+import ./game { Game }
+import ./screen
 
 const max_outbox_size = 64 << 10  // A player who falls further behind than this is disconnected.
 const output_added = tasks.Notify.new()
-
-const help = """
-  say TEXT        talk
-  quit            leave
-  """
 
 // What a player has yet to be sent. If `is_last` is set, the connection ends after that.
 pub data Outbox { text: Text = "", is_last: Bool = false }
 
 pub shared port Shared = SharedState<Room>
-pub type Room { outboxes: Table<Text, Outbox> = Table() }
+pub type Room { game: Game, outboxes: Table<Text, Outbox> = Table() }
 
 fn Room.visit_tables(edit self, edit visitor: Visitor) { @outboxes.visit(edit visitor) }
 
-pub fn new() -> SharedState<Room> { shared_state.new(Room {}, Room.visit_tables) }
+pub fn new(take game: Game) -> SharedState<Room> {
+  shared_state.new(Room { game }, Room.visit_tables)
+}
 
 // Returns false if the name is taken.
 pub fn Room.join(edit self, edit tx: Tx, name: Str) -> Bool {
   if @outboxes.has(name) { return false }
   @outboxes.put(name, Outbox {})
-  @tell_everyone(edit tx, "* {name} joined.")
+  @game.join(name)
+  @tell_everyone(edit tx, "* {name} joined {@game.player(name).team.title}.")
+  @tell(edit tx, name, screen.lobby)
   true
 }
 
 pub fn Room.leave(edit self, edit tx: Tx, name: Str) {
   @outboxes.remove(name)
+  @game.leave(name)
   @tell_everyone(edit tx, "* {name} left.")
 }
 
+// A command that's refused fails with the reason, and so changes nothing.
 pub fn Room.run(edit self, edit tx: Tx, name: Str, typed: Command) {
   match typed {
+    :who => @tell(edit tx, name, screen.teams(@game))
+    :switch => {
+      @game.switch_team(name)
+      @tell_everyone(edit tx, "* {name} switched to {@game.player(name).team.title}.")
+    }
     :say(text) => @tell_everyone(edit tx, "<{name}> {text}")
-    :help => @tell(edit tx, name, help)
+    :help => @tell(edit tx, name, screen.help)
     :quit => {
       @tell(edit tx, name, "Goodbye.")
       @outboxes.at_to_edit(name).is_last = true

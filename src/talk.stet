@@ -72,7 +72,9 @@ fn is_name(text: Str) -> Bool {
 
 fn run_line(name: Str, line: [u8]) {
   typed = command.parse(line) catch why { return refuse(name, "{why}") }
-  shared_state.change(Shared, (state, tx) => state.run(edit tx, name, typed))
+  shared_state.change(Shared, (state, tx) => state.run(edit tx, name, typed)) catch why {
+    refuse(name, "{why}")
+  }
 }
 
 fn refuse(name: Str, why: Str) {
