@@ -1,8 +1,10 @@
 // What a player can type.
+import ./game { Move }
+import ./grid { Square }
 
-pub type Command = who | switch | say(Text) | help | quit
+pub type Command = start | move(Move) | look | who | switch | say(Text) | help | quit
 
-pub type BadCommand = unprintable | unknown | usage(Text)
+pub type BadCommand = unprintable | unknown | usage(Text) | bad_square(Text)
 
 pub BadCommand is Shown {
   fn text(self) -> Text {
@@ -10,6 +12,7 @@ pub BadCommand is Shown {
       :unprintable => "That line has a character that can't be shown."
       :unknown => "That isn't a command. Type: help"
       :usage(example) => "Type it like this: {example}"
+      :bad_square(name) => "There's no square {name}. They run from a1 to j4."
     }
   }
 }
@@ -27,10 +30,23 @@ pub fn parse(line: [u8]) -> Command {
   match verb.lower_ascii() {
     "say" if rest.is_empty() => fail BadCommand.usage("say hello")
     "say" => :say(rest)
+    "start" if rest.is_empty() => :start
+    "write" if rest.is_empty() => fail BadCommand.usage("write your note")
+    "write" => :move(:write(rest))
+    "crawl" => :move(:crawl(parse_trail(rest)))
+    "guess" => :move(:guess(rest))
+    "done" if rest.is_empty() => :move(:done)
+    "look" => :look
     "who" => :who
     "switch" if rest.is_empty() => :switch
     "help" => :help
     "quit" if rest.is_empty() => :quit
     else => fail BadCommand.unknown
   }
+}
+
+fn parse_trail(text: Str) -> List<Square> {
+  text.replace(",", " ")
+    .words()
+    .map(name => Square.parse(name) else fail BadCommand.bad_square(name))
 }

@@ -55,6 +55,10 @@ fn Game.position_of(self, name: Str) -> Int {
 
 pub fn Game.score(self, team: Team) -> Int { @scores[Int(team)] }
 
+pub fn Game.leader(self) -> Team? {
+  Team.all.first_where(team => @score(team) > @score(team.other()))
+}
+
 pub fn Game.villagers(self) -> Team {
   if @round_number % 2 == 1 { :lettuce } else { :radish }
 }

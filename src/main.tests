@@ -100,3 +100,109 @@ test "the server doesn't start with a bad list or a bad option" with scenarios {
     expect scenarios.run_command("--listen 127.0.0.1:8090 --appetite 0").exit_code == 2
   })
 }
+
+// Starts the first round, in which ann writes for cy, and leaves her note to the snails.
+fn post_first_note() { _ = send("ann", "start\nwrite puss wants fish\ndone") }
+
+test "a whole game is played, scored and won" with scenarios {
+  with_server(() => {
+    join(four)
+    expect send("ann", "start").contains("errand: feed the cat\nForbidden words: FEED, THE, CAT\n")
+    expect receive("bob").contains("You're a snail. The secret errand: feed the cat")
+    expect send("ann", "write my c.a t")
+      == "! The letters from d1 to h1 spell CAT, which is forbidden.\n"
+    _ = send("ann", "write puss wants fish\ndone")
+    expect receive("bob").contains("1 | P U S S   W A N T S |")
+    expect send("bob", "crawl a1 c1").starts_with("! A snail can't get from a1 to c1.")
+    expect send("bob", "crawl a1 b1 c1 d1 e1") == "! A snail only has room for 4 squares.\n"
+    expect send("bob", "crawl b1 b2 c2").contains("Still hungry: 1 snail with")
+    _ = send("di", "crawl j1")
+
+    // This is all that the guesser has been sent since the round began.
+    expect receive("cy") == """
+
+      --- Round 1 of 2: mail for Lettuce ---
+      You're a guesser. Wait while ann writes.
+
+      --- Round 1 of 2: mail for Lettuce ---
+      You're a guesser. There's a faint munching in the mailbox...
+
+      --- Round 1 of 2: mail for Lettuce ---
+      The mail has arrived! The errand has 2 key words.
+          a b c d e f g h i j
+        +---------------------+
+      1 | P ~ S S   W A N T ~ |
+      2 | F ~ ~ H             |
+      3 |                     |
+      4 |                     |
+        +---------------------+
+      Your team has one try. Type: guess THE ERRAND
+
+      """
+
+    expect send("cy", "guess feed my cat") == """
+
+      --- Round 1 of 2: mail for Lettuce ---
+      The guess was:  feed my cat
+      The errand was: feed the cat
+      Errand done! 3 points.
+          As written                    As delivered
+          a b c d e f g h i j           a b c d e f g h i j
+        +---------------------+       +---------------------+
+      1 | P U S S   W A N T S |     1 | P ~ S S   W A N T ~ |
+      2 | F I S H             |     2 | F ~ ~ H             |
+      3 |                     |     3 |                     |
+      4 |                     |     4 |                     |
+        +---------------------+       +---------------------+
+      Lettuce (3 points): ann, cy
+      Radish (0 points): bob, di
+      Radish writes next. Type: start
+
+      """
+
+    _ = send("bob", "start\nwrite meow\ndone")
+    _ = send("ann", "done")
+    expect send("di", "guess pet cat").contains("Radish (1 point): bob, di\nLettuce wins!")
+  })
+}
+
+test "players who crawl at once share the same two snails" with scenarios {
+  with_server(() => {
+    join(four)
+    post_first_note()
+    simulate(only: [], () => {
+      _ = tasks.map(
+        [("bob", "crawl a1\ncrawl b1"), ("di", "crawl a2\ncrawl b2")],
+        ((player, lines)) => send(player, lines),
+      )
+    })
+
+    expect receive("cy").count("~") == 2
+  })
+}
+
+test "of two guesses at once, only one is scored" with scenarios {
+  with_server(() => {
+    join(four + ["eve"])
+    post_first_note()
+    _ = send("bob", "done")
+    replies =
+      simulate(only: [], () => tasks.map(["cy", "eve"], player => send(player, "guess feed cat")))
+    expect replies.count(reply => reply.contains("! No round is under way.")) == 1
+    expect send("cy", "who").starts_with("Lettuce (3 points)")
+  })
+}
+
+test "the game goes on when the writer's connection drops" with scenarios {
+  with_server(() => {
+    join(four)
+    _ = send("cy", "start")
+    close("ann")
+    expect receive("cy").contains("No note was written.")
+    expect send("cy", "start") == "! Each team needs 2 players. Type: who\n"
+    join(["ann"])
+    expect send("ann", "start").contains("Round 2 of 2: mail for Radish")
+    close("bob")
+    expect receive("ann").contains("It's a draw!")
+  })
+}

@@ -26,19 +26,22 @@ pub fn Room.join(edit self, edit tx: Tx, name: Str) -> Bool {
   @outboxes.put(name, Outbox {})
   @game.join(name)
   @tell_everyone(edit tx, "* {name} joined {@game.player(name).team.title}.")
-  @tell(edit tx, name, screen.lobby)
+  @show(edit tx, name)
   true
 }
 
 pub fn Room.leave(edit self, edit tx: Tx, name: Str) {
   @outboxes.remove(name)
-  @game.leave(name)
   @tell_everyone(edit tx, "* {name} left.")
+  @change_game(edit tx, game => game.leave(name))
 }
 
 // A command that's refused fails with the reason, and so changes nothing.
 pub fn Room.run(edit self, edit tx: Tx, name: Str, typed: Command) {
   match typed {
+    :start => @change_game(edit tx, game => game.start_round())
+    :move(move) => @change_game(edit tx, game => game.play(name, move))
+    :look => @show(edit tx, name)
     :who => @tell(edit tx, name, screen.teams(@game))
     :switch => {
       @game.switch_team(name)
@@ -52,6 +55,17 @@ pub fn Room.run(edit self, edit tx: Tx, name: Str, typed: Command) {
     }
   }
 }
+
+// Changes the game, and shows it again to each player whose view of it has changed.
+fn Room.change_game<E>(edit self, edit tx: Tx, change: fn(edit Game) fails E) fails E {
+  before = @game
+  change(edit @game)
+  for name in @outboxes.keys() {
+    if @game.view(name) != before.view(name) { @show(edit tx, name) }
+  }
+}
+
+fn Room.show(edit self, edit tx: Tx, name: Str) { @tell(edit tx, name, screen.look(@game, name)) }
 
 pub fn Room.tell(edit self, edit tx: Tx, name: Str, text: Str) {
   edit outbox = @outboxes.at_to_edit(name)
