@@ -33,7 +33,7 @@ pub type Game {
 
 pub type Move = write(Text) | crawl(List<Square>) | guess(Text) | done
 
-pub type Refusal = round_under_way | no_round | too_few_players
+pub type Refusal = round_under_way | no_round | too_few_players | writer_talking
 
 pub Refusal is Shown {
   fn text(self) -> Text {
@@ -41,6 +41,7 @@ pub Refusal is Shown {
       :round_under_way => "Wait until this round is over."
       :no_round => "No round is under way. Type: start"
       :too_few_players => "Each team needs {min_team_size} players. Type: who"
+      :writer_talking => "The writer has to keep quiet until the round is over."
     }
   }
 }
@@ -69,6 +70,18 @@ pub fn Game.turn(self) -> Role? { @round?.turn() }
 pub fn Game.is_over(self) -> Bool { @round_number / 2 == @rules.turns and @turn() is none }
 
 pub fn Game.view(self, name: Str) -> View? { @round?.view(@player(name).role) }
+
+// Returns those who hear this player talk. During a round, that's only those with the same role.
+pub fn Game.audience(self, name: Str) -> List<Player> {
+  claim if succeeds and @turn() is not none and @player(name).role is not :guesser {
+    every listener in result { listener.role is not :guesser }
+  }
+
+  if @turn() is none { return @players }
+  role = @player(name).role
+  if role is :writer { fail Refusal.writer_talking }
+  @players.filter(player => player.role == role)
+}
 
 // A newcomer only watches the round that's under way, since they may have just left it as a snail.
 pub fn Game.join(edit self, name: Str) {

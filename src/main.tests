@@ -206,3 +206,20 @@ test "the game goes on when the writer's connection drops" with scenarios {
     expect receive("ann").contains("It's a draw!")
   })
 }
+
+test "during a round, nobody can tell a guesser the errand" with scenarios {
+  with_server(() => {
+    join(four + ["eve"])
+    post_first_note()
+    expect send("flo", "flo").contains("You'll play from the next round.")
+    skip_output(four + ["eve"])
+
+    expect send("ann", "say cat") == "! The writer has to keep quiet until the round is over.\n"
+    _ = send("bob", "say cat")
+    _ = send("flo", "say cat")
+    _ = send("eve", "say any ideas?")
+    expect receive("di") == "<bob to the snails> cat\n"
+    expect receive("cy") == "<eve to the guessers> any ideas?\n"
+    expect receive("ann") == ""
+  })
+}

@@ -47,13 +47,18 @@ pub fn Room.run(edit self, edit tx: Tx, name: Str, typed: Command) {
       @game.switch_team(name)
       @tell_everyone(edit tx, "* {name} switched to {@game.player(name).team.title}.")
     }
-    :say(text) => @tell_everyone(edit tx, "<{name}> {text}")
+    :say(text) => @say(edit tx, name, text)
     :help => @tell(edit tx, name, screen.help)
     :quit => {
       @tell(edit tx, name, "Goodbye.")
       @outboxes.at_to_edit(name).is_last = true
     }
   }
+}
+
+fn Room.say(edit self, edit tx: Tx, name: Str, text: Str) {
+  to = if @game.turn() is none { "" } else { " to the {@game.player(name).role.name}s" }
+  for listener in @game.audience(name) { @tell(edit tx, listener.name, "<{name}{to}> {text}") }
 }
 
 // Changes the game, and shows it again to each player whose view of it has changed.

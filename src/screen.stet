@@ -17,7 +17,7 @@ pub const help = """
   look            see the round again
   who             list the teams and the score
   switch          change teams, between rounds
-  say TEXT        talk
+  say TEXT        talk (during a round, only to those with your role)
   quit            leave
   """
 
