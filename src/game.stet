@@ -16,9 +16,15 @@ pub fn Team.other(self) -> Team {
 }
 
 pub type Turns = Int where it >= 1
+pub type TurnTime = Duration where it >= 1s
 
 // `turns` is how many times each team plays the villagers.
-pub data Rules { turns: Turns, snail_count: snails.Count, appetite: snails.Count }
+pub data Rules {
+  turns: Turns,
+  snail_count: snails.Count,
+  appetite: snails.Count,
+  turn_time: TurnTime,
+}
 
 pub data Player { name: Text, team: Team, role: Role }
 
@@ -148,6 +154,12 @@ pub fn Game.play(edit self, name: Str, move: Move) {
     }
   }
 
+  @skip_empty_turns()
+}
+
+// Ends the current turn with whatever has been done so far.
+pub fn Game.time_out(edit self) {
+  if edit @round is some(current) { current.end_turn() }
   @skip_empty_turns()
 }
 

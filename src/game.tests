@@ -2,7 +2,10 @@ const names: List<Text> = ["ann", "bob", "cy", "di"]
 
 // Ann and cy are Lettuce, and bob and di are Radish.
 fn game_of_four() -> Game {
-  var game = Game(Rules { turns: 2, snail_count: 2, appetite: 3 }, deck.parse("feed the cat", 0))
+  var game = Game(
+    Rules { turns: 2, snail_count: 2, appetite: 3, turn_time: 1m },
+    deck.parse("feed the cat", 0),
+  )
   for name in names { game.join(name) }
   game
 }

@@ -18,6 +18,7 @@ data Options is cli.Cli {
   turns: game.Turns = 3,  // how many times each team plays the villagers
   snails: snails.Count = 3,  // how many trails cross each note
   appetite: snails.Count = 4,  // the most squares in one trail
+  time: game.TurnTime = 2m,  // how long players have to write, to crawl and to guess
 }
 
 fn main() {
@@ -29,7 +30,13 @@ fn main() {
   }
 
   errands = deck.parse(list, Random.bytes(8).load_le64(0))
-  rules = Rules { turns: options.turns, snail_count: options.snails, appetite: options.appetite }
+  rules = Rules {
+    turns: options.turns,
+    snail_count: options.snails,
+    appetite: options.appetite,
+    turn_time: options.time,
+  }
+
   with Shared = room.new(Game(rules, errands)) {
     has_listened = listener.serve(
       options.listen.host,
@@ -38,6 +45,7 @@ fn main() {
       port => Console.line("listening on {options.listen.line_with_port(port)}"),
       connection => talk.handle_connection(edit connection),
       talk.send_goodbye,
+      background: room.run_clock,
     )
     if not has_listened { tasks.quit(1) }
   }

@@ -1,6 +1,6 @@
 // These tests run the real main on a simulated network and clock.
 import tasks
-import server/scenarios { checkpoint, close, send_sigterm, write_bytes }
+import server/scenarios { checkpoint, close, send_sigterm, wait, write_bytes }
 
 // Ann and cy join Lettuce, and bob and di join Radish.
 const four: [Str] = ["ann", "bob", "cy", "di"]
@@ -121,13 +121,13 @@ test "a whole game is played, scored and won" with scenarios {
     // This is all that the guesser has been sent since the round began.
     expect receive("cy") == """
 
-      --- Round 1 of 2: mail for Lettuce ---
+      --- Round 1 of 2: mail for Lettuce, 120s left ---
       You're a guesser. Wait while ann writes.
 
-      --- Round 1 of 2: mail for Lettuce ---
+      --- Round 1 of 2: mail for Lettuce, 120s left ---
       You're a guesser. There's a faint munching in the mailbox...
 
-      --- Round 1 of 2: mail for Lettuce ---
+      --- Round 1 of 2: mail for Lettuce, 120s left ---
       The mail has arrived! The errand has 2 key words.
           a b c d e f g h i j
         +---------------------+
@@ -221,5 +221,27 @@ test "during a round, nobody can tell a guesser the errand" with scenarios {
     expect receive("di") == "<bob to the snails> cat\n"
     expect receive("cy") == "<eve to the guessers> any ideas?\n"
     expect receive("ann") == ""
+  })
+}
+
+test "when time is up, a round moves on with what has been done" with scenarios {
+  with_server(() => {
+    join(four)
+    _ = send("ann", "start")
+    skip_output(four)
+    wait(115s)
+    expect send("ann", "write puss").starts_with("* 20s left.\n")  // A draft doesn't buy more time.
+    expect receive("bob") == "* 20s left.\n"
+    wait(6s)
+    expect receive("bob").contains("1 | P U S S ")
+
+    _ = send("bob", "crawl a1")
+    wait(121s)
+    expect receive("cy").contains("1 | ~ U S S ")
+    wait(121s)
+    expect receive("cy").contains("Nobody guessed.\nThe errand was: feed the cat")
+
+    wait(5m)
+    expect send("cy", "who") == "Lettuce (0 points): ann, cy\nRadish (0 points): bob, di\n"
   })
 }

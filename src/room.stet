@@ -6,13 +6,14 @@ import ./game { Game }
 import ./screen
 
 const max_outbox_size = 64 << 10  // A player who falls further behind than this is disconnected.
+const warning_time = 20s
 const output_added = tasks.Notify.new()
 
 // What a player has yet to be sent. If `is_last` is set, the connection ends after that.
 pub data Outbox { text: Text = "", is_last: Bool = false }
 
 pub shared port Shared = SharedState<Room>
-pub type Room { game: Game, outboxes: Table<Text, Outbox> = Table() }
+pub type Room { game: Game, time_left: Duration = 0s, outboxes: Table<Text, Outbox> = Table() }
 
 fn Room.visit_tables(edit self, edit visitor: Visitor) { @outboxes.visit(edit visitor) }
 
@@ -61,16 +62,42 @@ fn Room.say(edit self, edit tx: Tx, name: Str, text: Str) {
   for listener in @game.audience(name) { @tell(edit tx, listener.name, "<{name}{to}> {text}") }
 }
 
+// Counts down each turn, so that an absent player can't hold up the game.
+pub fn run_clock() {
+  while tasks.sleep(1s) is :woke {
+    tasks.isolated(() => shared_state.change(Shared, (room, tx) => room.tick(edit tx))) catch why {
+      Log.line("the clock missed a tick: {why}")
+    }
+  }
+}
+
+fn Room.tick(edit self, edit tx: Tx) {
+  if @game.turn() is none { return }
+
+  // A turn starts between ticks, so it ends on the tick after its last whole second.
+  if @time_left == 0s {
+    @tell_everyone(edit tx, "* Time's up.")
+    @change_game(edit tx, game => game.time_out())
+  } else {
+    had_plenty = @time_left > warning_time
+    @time_left -= min(@time_left, 1s)
+    if had_plenty and @time_left <= warning_time { @tell_everyone(edit tx, "* {@time_left} left.") }
+  }
+}
+
 // Changes the game, and shows it again to each player whose view of it has changed.
 fn Room.change_game<E>(edit self, edit tx: Tx, change: fn(edit Game) fails E) fails E {
   before = @game
   change(edit @game)
+  if @game.turn() != before.turn() { @time_left = @game.rules.turn_time }
   for name in @outboxes.keys() {
     if @game.view(name) != before.view(name) { @show(edit tx, name) }
   }
 }
 
-fn Room.show(edit self, edit tx: Tx, name: Str) { @tell(edit tx, name, screen.look(@game, name)) }
+fn Room.show(edit self, edit tx: Tx, name: Str) {
+  @tell(edit tx, name, screen.look(@game, name, @time_left))
+}
 
 pub fn Room.tell(edit self, edit tx: Tx, name: Str, text: Str) {
   edit outbox = @outboxes.at_to_edit(name)

@@ -34,9 +34,11 @@ pub fn teams(game: Game) -> Text {
 }
 
 // How the game looks to one player.
-pub fn look(game: Game, name: Str) -> Text {
+pub fn look(game: Game, name: Str, time_left: Duration) -> Text {
   view = game.view(name) else return lobby
-  title = "--- Round {game.round_number} of {2 * i128(game.rules.turns)}: mail for {game.villagers().title} ---"
+  clock = if game.turn() is none { "" } else { ", {time_left.seconds()}s left" }
+  rounds = 2 * i128(game.rules.turns)
+  title = "--- Round {game.round_number} of {rounds}: mail for {game.villagers().title}{clock} ---"
   "\n{title}\n{describe(view, game, game.player(name).role).join("\n")}"
 }
 
