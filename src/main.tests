@@ -245,3 +245,22 @@ test "when time is up, a round moves on with what has been done" with scenarios 
     expect send("cy", "who") == "Lettuce (0 points): ann, cy\nRadish (0 points): bob, di\n"
   })
 }
+
+test "a flood is slowed down, and a player who stops reading is dropped" with scenarios {
+  with_server(() => {
+    join(["ann", "deaf"])
+    flood = "say {"x".repeat(500)}\n".repeat(100)
+    var heard = send("ann", flood)
+    expect heard.count("<ann>") < 30
+
+    for _ in 0..4 {
+      wait(20s)
+      heard.add(send("ann", flood))
+    }
+
+    wait(20s)
+    heard.add(receive("ann"))
+    expect heard.count("<ann>") == 500
+    expect heard.contains("* deaf left.")
+  })
+}

@@ -1,5 +1,6 @@
 // Handles one connection: asks for a name, and then passes lines to and from the room.
 import net
+import rate_limit { Bucket, BucketLimit }
 import shared_state
 import tasks
 import server/listener
@@ -9,7 +10,11 @@ import ./room { Shared }
 const max_line_size = 512
 const max_name_size = 16
 
+// Without this, one player's flood of talk could overflow the outbox of another on a slow link.
+const line_rate = BucketLimit { n: 5, per: 1s, burst: 20 }
+
 pub const options: listener.Options = listener.Options {
+  max_connections: 100,
   shutdown_timeout: 4s,
   files_per_connection: 0,
   memory_per_connection: 160 << 10,  // One outbox can fill while another is being sent.
@@ -27,6 +32,7 @@ pub fn handle_connection(edit connection: listener.Connection) {
   connection.send("_@/  SNAILS ATE THE MAIL  \\@_\n")
   seat = take_seat(edit connection)
   connection.idle_timeout = forever  // A player may only watch. TCP keepalive drops a dead one.
+  var allowance = Bucket.full(line_rate, Clock.monotonic())
   loop {
     outbox = shared_state.change(Shared, (state, _) => state.take_outbox(seat.name))
     connection.send(outbox.text)
@@ -43,7 +49,10 @@ pub fn handle_connection(edit connection: listener.Connection) {
       continue
     }
 
-    if line is some(typed) and not typed.trim().is_empty() { run_line(seat.name, typed) }
+    if line is some(typed) and not typed.trim().is_empty() {
+      pace(edit allowance)
+      run_line(seat.name, typed)
+    }
   }
 }
 
@@ -68,6 +77,12 @@ fn take_seat(edit connection: listener.Connection) -> Seat {
 // Everyone sees the name, so it mustn't be able to pass for a message.
 fn is_name(text: Str) -> Bool {
   1 <= text.size <= max_name_size and text.bytes.all(byte => byte.is_letter() or byte.is_digit())
+}
+
+fn pace(edit allowance: Bucket) {
+  while allowance.try_take(line_rate, Clock.monotonic()) is :wait(delay) {
+    if tasks.sleep(delay) is not :woke { return }
+  }
 }
 
 fn run_line(name: Str, line: [u8]) {

@@ -1,30 +1,65 @@
-// Runs the built server on real sockets. Its path is in PROGRAM, and a free port is in PORT.
+// Plays a round on the built server, with the largest list, room, lines and snails that it allows.
+// Its path is in PROGRAM, and a free port is in PORT.
 import exec
+import io
 import net
 import settings
 import unix
 
-// Reads until `wanted` has arrived, and returns all that was read.
-fn read_until(player: net.Conn, wanted: Str) -> Text {
+// Reads until `wanted` has arrived that many times, and returns all that was read.
+fn read_until(player: net.Conn, wanted: Str, times: Int = 1) -> Text {
   var text = ""
-  while not text.contains(wanted) {
+  while text.count(wanted) < times {
     text.add((player.next() else panic("never got {wanted}, but: {text}")).utf8_lossy())
   }
 
   text
 }
 
+fn play_round(writer: net.Conn, snail: net.Conn, guesser: net.Conn) {
+  writer.add("start\nwrite {"z".repeat(40)}\ndone\n".bytes)
+  _ = read_until(snail, "Still hungry: 40 snails")
+  snail.add("crawl {"a1 b1 ".repeat(20)}\n".repeat(40).bytes)
+  delivery = read_until(guesser, "Type: guess")
+  if not delivery.contains("1 | ~ ~ Z Z") or delivery.count("Z") != 38 {
+    panic("wrong remains: {delivery}")
+  }
+
+  guesser.add("guess q\n".bytes)
+  _ = read_until(writer, "Lettuce (3 points)")
+}
+
 fn main() {
   program = Env.get("PROGRAM") else panic("PROGRAM isn't set")
   port = settings.port("PORT") else panic("PORT isn't set")
-  command = exec.any_program(program, ["--listen", "127.0.0.1:{port}"])
+  io.save("list", "q\n".repeat(1 << 19))
+  command = exec.any_program(program, [
+    "--listen",
+    "127.0.0.1:{port}",
+    "--errands",
+    "list",
+    "--snails",
+    "40",
+    "--appetite",
+    "40",
+  ])
   :started(server) = exec.start(command, exec.Start { output: :pipe, error: :inherit })
     else panic("the server didn't start")
   if Exec.stream(server, :output)?.next() is none { panic("the server didn't start") }
 
-  player = net.connect("127.0.0.1", port)
-  player.add("ann\nsay hello\n".bytes)
-  _ = read_until(player, "<ann> hello")
+  var players = List<net.Conn>()
+  for number in 0..100 {
+    player = net.connect("127.0.0.1", port)
+    player.add("p{number}\n".bytes)
+    _ = read_until(player, "* p{number} joined")
+    players.push(player)
+  }
+
+  _ = read_until(net.connect("127.0.0.1", port), "! The server is full.")
+
+  for player in players { player.add("say {"x".repeat(508)}\n".bytes) }
+  for player in players { _ = read_until(player, "x\n", times: 100) }
+  play_round(players[0], players[1], players[2])
 
   // On Windows, :term is a kill.
   stopped = exec.stop(server, :term, 10s)
