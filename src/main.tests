@@ -166,6 +166,16 @@ test "a whole game is played, scored and won" with scenarios {
   })
 }
 
+test "every line gets an answer, even if it changes nothing" with scenarios {
+  with_server(() => {
+    join(four)
+    _ = send("ann", "start\nwrite puss")
+    expect send("ann", "write PUSS").contains("1 | P U S S ")
+    expect send("ann", "look").contains("1 | P U S S ")
+    expect send("ann", "crawl z9") == "! There's no square z9. They run from a1 to j4.\n"
+  })
+}
+
 test "players who crawl at once share the same two snails" with scenarios {
   with_server(() => {
     join(four)

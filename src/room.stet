@@ -41,7 +41,13 @@ pub fn Room.leave(edit self, edit tx: Tx, name: Str) {
 pub fn Room.run(edit self, edit tx: Tx, name: Str, typed: Command) {
   match typed {
     :start => @change_game(edit tx, game => game.start_round())
-    :move(move) => @change_game(edit tx, game => game.play(name, move))
+    :move(move) => {
+      before = @game.view(name)
+      @change_game(edit tx, game => game.play(name, move))
+
+      // A repeated draft gets an answer too.
+      if @game.view(name) == before { @show(edit tx, name) }
+    }
     :look => @show(edit tx, name)
     :who => @tell(edit tx, name, screen.teams(@game))
     :switch => {
