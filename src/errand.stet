@@ -2,7 +2,7 @@
 
 const max_size = 200  // The right guess has to fit on a player's line.
 
-// These words don't have to be guessed. Every other word of an errand is a key word.
+// These words and single letters don't have to be guessed. Any other word is a key word.
 const little_words: List<Text> = [
   "A", "AN", "AND", "AT", "BY", "FOR", "FROM", "HER", "HIS", "IN", "INTO", "IS", "IT", "MY", "OF",
   "OFF", "ON", "OR", "OUR", "OUT", "SOME", "THE", "THEIR", "TO", "UP", "WITH", "YOUR",
@@ -57,7 +57,7 @@ fn words_in(sentence: Str) -> List<Word> {
   for part in sentence.upper_ascii().split_in(between_words) {
     text = part.trim_suffix("'S").replace("'", "")
     if text.is_empty() { continue }
-    is_key = not little_words.has(text)
+    is_key = text.size > 1 and not little_words.has(text)
     words.push_unique(Word { text, is_key, variants: if is_key { variants_of(text) } else { [] } })
   }
 

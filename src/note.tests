@@ -31,6 +31,7 @@ test "other words are allowed, even with a little word inside" {
   expect write("feed the cat", text).page == grid.lay_out(text)
 }
 
+expect write("iron a T-shirt", "flat top").page == grid.lay_out("flat top")
 expect write("buy eggs", "an egg") fails ForbiddenWord { spelling: "EGG", .. }
 expect write("pick a berry", "berries") fails ForbiddenWord { spelling: "BERRIES", .. }
 

@@ -25,14 +25,14 @@ fn play_round(writer: net.Conn, snail: net.Conn, guesser: net.Conn) {
     panic("wrong remains: {delivery}")
   }
 
-  guesser.add("guess q\n".bytes)
+  guesser.add("guess ox\n".bytes)
   _ = read_until(writer, "Lettuce (3 points)")
 }
 
 fn main() {
   program = Env.get("PROGRAM") else panic("PROGRAM isn't set")
   port = settings.port("PORT") else panic("PORT isn't set")
-  io.save("list", "q\n".repeat(1 << 19))
+  io.save("list", "ox\n".repeat((1 << 20) / 3))
   command = exec.any_program(program, [
     "--listen",
     "127.0.0.1:{port}",
