@@ -59,6 +59,7 @@ pub fn Round.write(edit self, role: Role, text: Str) {
 
 pub fn Round.crawl(edit self, role: Role, trail: [Square]) {
   claim if succeeds { role is :snail and old @stage is :nibbling } else { self == old self }
+  claim if succeeds { @snails.trails == old @snails.trails + [trail] }
   claim @note == old @note
 
   if role is not :snail or @stage is not :nibbling { fail Refusal.not_your_turn }
@@ -119,7 +120,7 @@ pub type View =
 
 pub fn Round.view(self, role: Role) -> View {
   // Those who don't know the errand see only the delivery, until it's too late to guess.
-  claim if role is :guesser | :onlooker and @turn() is not none {
+  claim if role is :guesser | :onlooker and @stage is not :over {
     result is :awaiting_note | :awaiting_delivery | :delivered(_, _)
   }
 
