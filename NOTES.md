@@ -15,3 +15,25 @@
 4. Guessers see neither the errand nor the original note until the round is over.
 5. Only the writer writes, only snails crawl, and only the writer's teammates guess, once.
 6. Points go to the team that guessed, and both teams get the same number of turns.
+
+## Other rules
+- Little words are single letters and those listed in src/errand.stet. The rest are key words.
+- A key word's regular plural or singular is both forbidden in the note and accepted in the guess.
+- A note is checked in reading order, and digits split a word as punctuation does. Misspellings,
+  backward words and acrostics are allowed.
+- A note is 4 rows of 10 squares, in ASCII capitals, wrapped at spaces. It can't contain `~`.
+- Snails eat punctuation too, and slime blank squares. Trails may cross or double back, and a square
+  counts against appetite each time. The snails belong to the team, whatever its size.
+- A guess with no key word, or with more than the errand has, is refused and isn't used up.
+- During a round, talk reaches only those with the same role, the writer can't talk, and nobody can
+  switch teams. Someone who joins or reconnects only watches until the next round.
+- When time runs out, or all who could act have left, the round moves on: a draft is posted, and the
+  remains are delivered. A round with no note or no guess scores nothing, and still counts.
+- Newcomers join the smaller team, and a team's writers take turns. A game can end in a draw, and
+  it's forgotten when the last player leaves.
+- No errand repeats until the whole list has been dealt. The list is at most 1 MiB. An errand is at
+  most 200 ASCII characters, with a key word and no digits. A bad list stops the server at its start.
+- A name is 1 to 16 letters or digits, shown in lower case. A minute's silence before giving one
+  closes the connection.
+- A line is at most 512 bytes. After a burst of 20, a player's lines are handled at 5 a second. A
+  player with over 64 KiB of output waiting is disconnected.
