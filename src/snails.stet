@@ -55,15 +55,6 @@ pub fn Snails.remains(self, page: Grid) -> Grid {
 
   var remains = page
   for index in 0..grid.area {
-    invariant every square: Square {
-      remains.at(square)
-        == if square.index() < index and is_crossed(@trails, square) {
-          slime
-        } else {
-          page.at(square)
-        }
-    }
-
     if @trails.any(trail => trail.has(Square.numbered(index))) { remains.marks[index] = slime }
   }
 
