@@ -234,6 +234,22 @@ test "during a round, nobody can tell a guesser the errand" with scenarios {
   })
 }
 
+test "a guesser or an onlooker can't fish for the errand by writing" with scenarios {
+  with_server(() => {
+    join(four)
+    _ = send("ann", "start")
+    join(["eve"])
+    for (player, move) in [("ann", "write puss\ndone"), ("bob", "done"), ("cy", "guess pet")] {
+      skip_output(["cy", "eve"])
+      for fisher in ["cy", "eve"] {
+        expect send(fisher, "write dog cat pig") == "! It isn't your turn to do that. Type: look\n"
+      }
+
+      _ = send(player, move)
+    }
+  })
+}
+
 test "when time is up, a round moves on with what has been done" with scenarios {
   with_server(() => {
     join(four)

@@ -11,70 +11,110 @@ type Action =
   | write
   | crawl
   | guess
+  | bad_guess
   | done
   | look
+  | who
   | switch
   | blab
   | tick
   | take_turn
 
-// Does something as `name`, on a draft that's dropped if it's refused, as on the server.
-fn Room.try_action(edit self, name: Str, action: Action) {
-  var draft = self, tx = Tx.for_test()
-  if not @outboxes.has(name) {
-    _ = @join(edit tx, name)
+// A room whose errand is to feed `animal`, and whose writers always write `note`.
+type World { room: Room, animal: Text, note: Text }
+
+fn World.new(animal: Str, note: Str) -> World {
+  rules = Rules { turns: 1, snail_count: 2, appetite: 2, turn_time: 1s }
+  room = Room { game: Game(rules, deck.parse("feed the {animal}", 0)) }
+  var world = World { room, animal, note }
+  for person in Person.all { world.act(person.name, :come_or_go) }
+  world
+}
+
+// Does something as `name`. As on the server, a refusal drops the draft and is sent to the player.
+fn World.act(edit self, name: Str, action: Action) {
+  var draft = @room, tx = Tx.for_test()
+  if not @room.outboxes.has(name) {
+    _ = @room.join(edit tx, name)
     return
   }
 
+  knows_errand = @room.game.player(name).role is :writer | :snail
   typed: Command = match action {
-    :come_or_go => return @leave(edit tx, name)
-    :tick => return @tick(edit tx)
+    :come_or_go => return @room.leave(edit tx, name)
+    :tick => return @room.tick(edit tx)
     :take_turn => return @take_turn()
     :start => :start
-    :write => :move(:write("zebra"))
+    :write => :move(:write(if knows_errand { @note } else { "dog okapi pig" }))
     :crawl => :move(:crawl([Square.numbered(0)]))
     :guess => :move(:guess("feed"))
+    :bad_guess => :move(:guess("dog okapi pig"))
     :done => :move(:done)
     :look => :look
+    :who => :who
     :switch => :switch
-    :blab => :say(if @game.player(name).role is :guesser { "no idea" } else { "okapi" })
+    :blab => :say(if knows_errand and @room.game.turn() is not none { @animal } else { "no idea" })
   }
 
-  draft.run(edit tx, name, typed) catch _ { return }
-  self = draft
+  draft.run(edit tx, name, typed) catch why { return @room.tell(edit tx, name, "! {why}") }
+  @room = draft
 }
 
 // Random actions seldom get far by themselves.
-fn Room.take_turn(edit self) {
-  player = @game.players.first_where(player => @game.turn() is none or @game.turn() == player.role)
+fn World.take_turn(edit self) {
+  turn = @room.game.turn()
+  player = @room.game.players.first_where(player => turn is none or turn == player.role)
     else panic("the game is waiting for nobody")
   name = copy player.name
-  if @game.turn() is none { return @try_action(name, :start) }
-  for action in [Action.write, :crawl, :guess, :done] { @try_action(name, action) }
+  if turn is none { return @act(name, :start) }
+  for action in [Action.write, :crawl, :guess, :done] { @act(name, action) }
+}
+
+// Plays some turns, perhaps has eve come back as an onlooker, and then takes the steps.
+fn with_warm_up(steps: [(Person, Action)]) -> List<(Person, Action)> {
+  turns = List.filled(Sim.below(9), (Person.ann, Action.take_turn))
+  turns + List.filled(2 * Sim.below(2), (Person.eve, Action.come_or_go)) + steps
 }
 
 test "whatever players do, the game never sticks and guessers learn no secret" (
   steps: List<(Person, Action)>,
 ) {
-  rules = Rules { turns: 1, snail_count: 2, appetite: 2, turn_time: 1s }
-  var room = Room { game: Game(rules, deck.parse("feed the okapi", 0)) }
-  for person in Person.all { room.try_action(person.name, :come_or_go) }
-  for _ in 0..Sim.below(9) {
-    room.take_turn()
-    for person in Person.all { _ = room.take_outbox(person.name) }
-  }
+  var world = World("okapi", "zebra")
+  for (person, action) in with_warm_up(steps) {
+    world.act(person.name, action)
+    game = copy world.room.game
+    turn = game.turn()
+    expect turn is none or game.players.any(player => turn == player.role)
+    expect game.round_number <= 2
 
-  for (person, action) in steps {
-    room.try_action(person.name, action)
-    turn = room.game.turn()
-    expect turn is none or room.game.players.any(player => turn == player.role)
-    expect room.game.round_number <= 2
-
-    for player in copy room.game.players {
-      text = room.take_outbox(player.name).text
-      if player.role is not :guesser or turn is none { continue }
+    for player in game.players {
+      text = world.room.take_outbox(player.name).text
+      if player.role is :writer | :snail or turn is none { continue }
       expect not text.lower_ascii().contains("okapi")
       expect turn == :guesser or not text.contains("E B R A")
+    }
+  }
+}
+
+// The notes differ only in a1, which is the square that these snails eat.
+test "guessers and onlookers are sent the same lines, whatever the errand and the note" (
+  steps: List<(Person, Action)>,
+) {
+  var one = World("okapi", "zebra"), other = World("hippopotamuses", "debra")
+  for (person, action) in with_warm_up(steps) {
+    one.act(person.name, action)
+    other.act(person.name, action)
+    game = copy one.room.game
+    expect game.players == other.room.game.players and game.turn() == other.room.game.turn()
+
+    for player in game.players {
+      sent = (one.room.take_outbox(player.name), other.room.take_outbox(player.name))
+      if player.role is :writer | :snail or game.turn() is none { continue }
+      if game.view(player.name) is some(:delivered(remains, _)) and remains.marks[0] == 'Z' {
+        expect sent.0.text.replace("1 | Z E", "1 | D E") == sent.1.text
+      } else {
+        expect sent.0 == sent.1
+      }
     }
   }
 }

@@ -53,12 +53,16 @@ pub fn Round.turn(self) -> Role? {
 pub fn Round.write(edit self, role: Role, text: Str) {
   claim if succeeds { role is :writer and old @stage is :writing } else { self == old self }
 
+  // Any other refusal could name one of the errand's words.
+  claim if role is not :writer or old @stage is not :writing { fails Refusal.not_your_turn }
+
   if role is not :writer or @stage is not :writing { fail Refusal.not_your_turn }
   @note = Note(@errand, grid.lay_out(text))
 }
 
 pub fn Round.crawl(edit self, role: Role, trail: [Square]) {
   claim if succeeds { role is :snail and old @stage is :nibbling } else { self == old self }
+  claim if role is not :snail or old @stage is not :nibbling { fails Refusal.not_your_turn }
   claim if succeeds { @snails.trails == old @snails.trails + [trail] }
   claim @note == old @note
 
@@ -74,6 +78,7 @@ pub fn Round.make_guess(edit self, role: Role, text: Str) -> Verdict {
     self == old self
   }
 
+  claim if role is not :guesser or old @stage is not :guessing { fails Refusal.not_your_turn }
   claim @note == old @note
 
   if role is not :guesser or @stage is not :guessing { fail Refusal.not_your_turn }
@@ -86,6 +91,7 @@ pub fn Round.make_guess(edit self, role: Role, text: Str) -> Verdict {
 // The writer posts the draft, or the snails leave the rest uneaten.
 pub fn Round.finish(edit self, role: Role) {
   claim if succeeds { (old self).turn() == role } else { self == old self }
+  claim if (old self).turn() != role { fails Refusal.not_your_turn }
   claim @note == old @note
 
   if @turn() != role { fail Refusal.not_your_turn }

@@ -64,7 +64,7 @@ test "nobody acts out of turn" {
   (stage, role) = (each(Stage.all), each(Role.all))
   var round = round_at(stage)
   if (stage, role) is not (:writing, :writer) {
-    expect round.write(role, "hi") fails Refusal.not_your_turn
+    expect round.write(role, each("hi", "cat", "~")) fails Refusal.not_your_turn
   }
 
   if (stage, role) is not (:nibbling, :snail) {
