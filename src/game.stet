@@ -77,10 +77,26 @@ pub fn Game.is_over(self) -> Bool { @round_number / 2 == @rules.turns and @turn(
 
 pub fn Game.view(self, name: Str) -> View? { @round?.view(@player(name).role) }
 
+// The secrets are the round's, and the errands that are still to be dealt.
+pub spec fn Game.differs_only_in_secrets(self, other: Game) -> Bool {
+  @round is some(mine)
+    and other.round is some(theirs)
+    and mine.differs_only_in_secrets(theirs)
+    and @rules == other.rules
+    and @players == other.players
+    and @round_number == other.round_number
+    and @scores == other.scores
+}
+
 // Returns those who hear this player talk. During a round, that's only those with the same role.
 pub fn Game.audience(self, name: Str) -> List<Player> {
   claim if succeeds and @turn() is not none and @player(name).role is not :guesser {
     every listener in result { listener.role is not :guesser }
+  }
+
+  claim if succeeds and @turn() is not none {
+    @player(name).role is not :writer
+      and every listener in result { listener.role == @player(name).role }
   }
 
   if @turn() is none { return @players }

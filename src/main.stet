@@ -6,6 +6,7 @@ import server/listener
 import ./deck
 import ./game { Game, Rules }
 import ./room { Shared }
+import ./secrecy
 import ./snails
 import ./talk
 

@@ -97,11 +97,9 @@ test "whatever players do, the game never sticks and guessers learn no secret" (
 }
 
 // The notes differ only in a1, which is the square that these snails eat.
-test "guessers and onlookers are sent the same lines, whatever the errand and the note" (
-  steps: List<(Person, Action)>,
-) {
+fn expect_same_lines_in_two_worlds(steps: [(Person, Action)]) {
   var one = World("okapi", "zebra"), other = World("hippopotamuses", "debra")
-  for (person, action) in with_warm_up(steps) {
+  for (person, action) in steps {
     one.act(person.name, action)
     other.act(person.name, action)
     game = copy one.room.game
@@ -117,4 +115,16 @@ test "guessers and onlookers are sent the same lines, whatever the errand and th
       }
     }
   }
+}
+
+test "guessers and onlookers are sent the same lines, whatever the errand and the note" (
+  steps: List<(Person, Action)>,
+) {
+  expect_same_lines_in_two_worlds(with_warm_up(steps))
+}
+
+test "no one action, by any role in any turn, tells a guesser or an onlooker a secret" {
+  turns = List.filled(each(1..=3), (Person.ann, Action.take_turn))
+  eve_comes_back = List.filled(2, (Person.eve, Action.come_or_go))
+  expect_same_lines_in_two_worlds(turns + eve_comes_back + [(each(Person.all), each(Action.all))])
 }

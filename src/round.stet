@@ -153,6 +153,20 @@ pub fn Round.view(self, role: Role) -> View {
   }
 }
 
+// Whether two rounds agree in all that a guesser is meant to know: whose turn it is, and once the
+// mail has arrived, the remains and the number of key words. It doesn't call `view`, or a mistake
+// there would change the rule along with the code.
+pub spec fn Round.differs_only_in_secrets(self, other: Round) -> Bool {
+  @stage == other.stage
+    and @stage is not :over
+    and if @stage is :guessing {
+      @errand.key_word_count() == other.errand.key_word_count()
+        and @note is some(mine)
+        and other.note is some(theirs)
+        and @snails.remains(mine.page) == other.snails.remains(theirs.page)
+    }
+}
+
 fn Round.remains(self) -> Grid {
   @snails.remains(@note?.page else panic("only a written note has remains"))
 }
