@@ -19,6 +19,7 @@
 ## Other rules
 - Little words are single letters and those listed in src/errand.stet. The rest are key words.
 - A key word's regular plural or singular is both forbidden in the note and accepted in the guess.
+  They're found by their endings, so a few non-words count too, but nothing under three letters.
 - A note is checked in reading order, and digits split a word as punctuation does. Misspellings,
   backward words and acrostics are allowed.
 - A note is 4 rows of 10 squares, in ASCII capitals, wrapped at spaces. It can't contain `~`.

@@ -28,6 +28,15 @@ test "a singular and its plural count as the same word" {
     ("knife", "knives"),
     ("potato", "potatoes"),
     ("glass", "glasses"),
+    ("box", "boxes"),
+    ("witch", "witches"),
+    ("bus", "buses"),
+    ("gas", "gases"),
+    ("waltz", "waltzes"),
+    ("quiz", "quizzes"),
+    ("hero", "heroes"),
+    ("rose", "roses"),
+    ("shoe", "shoes"),
   )
   expect parse(one).judge(many) == :right
   expect parse(many).judge(one) == :right

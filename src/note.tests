@@ -33,6 +33,10 @@ test "other words are allowed, even with a little word inside" {
 
 expect write("iron a T-shirt", "flat top").page == grid.lay_out("flat top")
 expect write("buy eggs", "an egg") fails ForbiddenWord { spelling: "EGG", .. }
+expect write("stack the boxes", "a box") fails ForbiddenWord { spelling: "BOX", .. }
+expect write("count the buses", "a bus") fails ForbiddenWord { spelling: "BUS", .. }
+expect write("water the roses", "across").page == grid.lay_out("across")
+expect write("buy shoes", "shop").page == grid.lay_out("shop")
 expect write("pick a berry", "berries") fails ForbiddenWord { spelling: "BERRIES", .. }
 
 test "a refusal says where the word is" {
