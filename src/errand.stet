@@ -36,7 +36,9 @@ const between_words = ascii_set_where(c => not c.is_letter() and c != '\'')
 // A word in capitals. Its variants are both forbidden in the note and accepted in the guess.
 pub data Word { text: Text, is_key: Bool, variants: List<Text> }
 
-pub data Errand { text: Text, words: List<Word> }
+pub type Errand { pub readonly text: Text, pub readonly words: List<Word> }
+  claim are_words_of(@text, @words)
+  claim @words.any(word => word.is_key)
 
 pub type BadErrand = too_long | bad_character | no_key_word
 
@@ -51,6 +53,12 @@ pub BadErrand is Shown {
 }
 
 pub fn parse(text: Str) -> Errand {
+  claim if succeeds { result.text == text }
+  claim succeeds
+    == (text.size <= 200
+      and (every byte in text.bytes { ' ' <= byte <= '~' and byte is not '0'..='9' })
+      and any run in runs_in(text) { is_key_word(spelling_of(run)) })
+
   if text.size > max_size { fail BadErrand.too_long }
   if text.bytes.any(byte => byte is not ' '..='~' or byte.is_digit()) {
     fail BadErrand.bad_character
@@ -63,15 +71,68 @@ pub fn parse(text: Str) -> Errand {
 
 // Returns each word once. "Vicar's" counts as VICAR.
 fn words_in(sentence: Str) -> List<Word> {
+  claim are_words_of(sentence, result)
+
   var words = List<Word>()
-  for part in sentence.upper_ascii().split_in(between_words) {
-    text = part.trim_suffix("'S").replace("'", "")
-    if text.is_empty() { continue }
+  capitals = sentence.upper_ascii()
+  runs = capitals.bytes.split_where(byte => between_words.has(byte))
+  prove capitals.bytes == sentence.bytes.map(byte => byte.upper_ascii())
+  prove runs == runs_in(sentence)
+  for at, run in runs {
+    invariant words.all_distinct(word => word.text)
+    invariant every word in words { is_well_formed(word) }
+    invariant every word in words {
+      any index in 0..at { word.text.bytes == spelling_of(runs[index]) }
+    }
+
+    invariant every index in 0..at {
+      spelling_of(runs[index]).is_empty()
+        or any word in words { word.text.bytes == spelling_of(runs[index]) }
+    }
+
+    letters = (run.strip_suffix("'S") else run).filter(byte => byte != '\'')
+    text = letters.into_text() else panic("only ASCII was taken out")
+    prove text.bytes == spelling_of(run)
+    if text.is_empty() or words.any(word => word.text == text) { continue }
     is_key = text.size > 1 and not little_words.has(text)
-    words.push_unique(Word { text, is_key, variants: if is_key { variants_of(text) } else { [] } })
+    words.push(Word { text, is_key, variants: if is_key { variants_of(text) } else { [] } })
   }
 
   words
+}
+
+// No word of the sentence is left out, and none is repeated or made up.
+pub spec fn are_words_of(sentence: [u8], words: [Word]) -> Bool {
+  opaque
+
+  (every run in runs_in(sentence) {
+    spelling_of(run).is_empty() or any word in words { word.text.bytes == spelling_of(run) }
+  })
+    and words.all_distinct(word => word.text)
+    and every word in words {
+      is_well_formed(word) and any run in runs_in(sentence) { word.text.bytes == spelling_of(run) }
+    }
+}
+
+// The runs of letters and apostrophes, in capitals. Only a guess can have more than ASCII.
+pub spec fn runs_in(sentence: [u8]) -> List<List<u8>> {
+  sentence
+    .map(byte => byte.upper_ascii())
+    .split_where(byte => byte < 128 and byte is not 'A'..='Z' | '\'')
+}
+
+pub spec fn spelling_of(run: [u8]) -> List<u8> {
+  (if run.ends_with("'S") { run[..run.size - 2] } else { run }).filter(byte => byte != '\'')
+}
+
+pub spec fn is_key_word(spelling: [u8]) -> Bool {
+  spelling.size > 1 and not little_words.any(text => text.bytes == spelling)
+}
+
+spec fn is_well_formed(word: Word) -> Bool {
+  not word.text.is_empty() and word.is_key == is_key_word(word.text) and every other: Text {
+    word.variants.has(other) == (word.is_key and is_variant(word.text, other))
+  }
 }
 
 // Returns the word's plural if it's singular, and its singular if it's plural.

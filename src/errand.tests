@@ -4,6 +4,23 @@ test "an errand's words are found once each, without their punctuation" {
   expect words.map(word => word.is_key) == [true, true, false, true, true]
 }
 
+test "the longest errand keeps all of its words" {
+  words = List.filled_by(67, n => "{Char(u8('x' + n / 26))}{Char(u8('a' + n % 26))}")
+  chore = parse(words.join(" "))
+  expect chore.text.size == 200 and chore.key_word_count() == 67
+  expect chore.judge(chore.text) == :right
+  expect chore.judge(words[..66].join(" ")) == :partly_right
+}
+
+// The claims take the list of little words as given.
+test "these are the little words" {
+  little = """
+    a an and at by for from her his in into is it my of off on or our out some the their to up with
+    your
+    """
+  expect little_words.join(" ") == little.upper_ascii().replace("\n", " ")
+}
+
 expect parse("visit the café") fails :bad_character
 expect parse("buy 12 eggs") fails :bad_character
 expect parse("to the ...") fails :no_key_word
