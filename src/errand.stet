@@ -196,11 +196,43 @@ pub table Verdict | points: Int {
 // Returns none if the guess has no key word, or more than the errand has, since a long list of
 // words would be sure to hit some.
 pub fn Errand.judge(self, guess: Str) -> Verdict? {
+  claim (result is none)
+    == not 1 <= words_in(guess).count(word => word.is_key) <= @words.count(word => word.is_key)
+  claim if result is some(verdict) { @deserves(guess, verdict) }
+
   guessed = words_in(guess).filter(word => word.is_key).map(word => word.text)
   if not 1 <= guessed.size <= @key_word_count() { return none }
 
+  prove every word in @words {
+    if word.is_key {
+      guessed.any(text => word.is_spelled(text)) == mentions(guess, word.text)
+    }
+  }
+
   found = @words.count(word => word.is_key and guessed.any(text => word.is_spelled(text)))
   if found == @key_word_count() { :right } else if found > 0 { :partly_right } else { :wrong }
+}
+
+pub spec fn Errand.deserves(self, guess: [u8], verdict: Verdict) -> Bool {
+  opaque
+
+  has_all = every word in @words {
+    if word.is_key { mentions(guess, word.text) }
+  }
+
+  has_some = any word in @words { word.is_key and mentions(guess, word.text) }
+  match verdict {
+    :right => has_all
+    :partly_right => has_some and not has_all
+    :wrong => not has_some
+  }
+}
+
+spec fn mentions(guess: [u8], word: [u8]) -> Bool {
+  any run in runs_in(guess) {
+    is_key_word(spelling_of(run))
+      and (spelling_of(run) == word or is_variant(word, spelling_of(run)))
+  }
 }
 
 fn Word.is_spelled(self, text: Str) -> Bool { @text == text or @variants.has(text) }
