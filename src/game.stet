@@ -1,5 +1,6 @@
 // The players, their teams and the score, from one round to the next.
 import ./deck { Deck }
+import ./errand { Verdict }
 import ./grid { Square }
 import ./round { Role, Round, View }
 import ./snails { Snails }
@@ -35,6 +36,30 @@ pub type Game {
   pub readonly round_number: Size = 0,
   round: Round? = none,
   scores: [Int; 2] = [0, 0],
+  writers_teams: ProofOnly<List<Team>> = proof_only([]),  // One for each round of this game so far.
+}
+  claim @round_number <= 2 * @rules.turns and (@round is none) == (@round_number == 0)
+  claim @writers_teams.count_of(:lettuce) == (@round_number + 1) / 2
+  claim @writers_teams.count_of(:radish) == @round_number / 2
+
+  // While a round lasts, it has one writer at most, and nobody plays for the other side.
+  claim if @round?.turn() is not none {
+    @players.count(player => player.role is :writer) <= 1
+      and every player in @players { is_on_own_side(player, villagers_in(@round_number)) }
+  }
+
+  claim every method { @rules == old @rules }
+
+  // The exceptions say for themselves what they may change.
+  claim every method except [play, start_round, leave, reset] { @scores == old @scores }
+  claim every method except [start_round, leave, reset] { @round_number == old @round_number }
+
+spec fn is_on_own_side(player: Player, villagers: Team) -> Bool {
+  match player.role {
+    :writer | :guesser => player.team == villagers
+    :snail => player.team != villagers
+    :onlooker => true
+  }
 }
 
 pub type Move = write(Text) | crawl(List<Square>) | guess(Text) | done
@@ -63,17 +88,28 @@ fn Game.position_of(self, name: Str) -> Int {
 pub fn Game.score(self, team: Team) -> Int { @scores[Int(team)] }
 
 pub fn Game.leader(self) -> Team? {
+  claim (result is none) == (@score(:lettuce) == @score(:radish))
+  claim if result is some(team) { @score(team) > @score(team.other()) }
+
   Team.all.first_where(team => @score(team) > @score(team.other()))
 }
 
-pub fn Game.villagers(self) -> Team {
-  if @round_number % 2 == 1 { :lettuce } else { :radish }
+pub fn Game.villagers(self) -> Team { villagers_in(@round_number) }
+
+fn villagers_in(round_number: Size) -> Team {
+  if round_number % 2 == 1 { :lettuce } else { :radish }
 }
 
 // Whose turn it is, or none between rounds.
 pub fn Game.turn(self) -> Role? { @round?.turn() }
 
-pub fn Game.is_over(self) -> Bool { @round_number / 2 == @rules.turns and @turn() is none }
+pub fn Game.is_over(self) -> Bool {
+  // A game ends just when both teams have had the host's number of turns.
+  claim result
+    == (@turn() is none and every team: Team { @writers_teams.count_of(team) == @rules.turns })
+
+  @round_number / 2 == @rules.turns and @turn() is none
+}
 
 pub fn Game.view(self, name: Str) -> View? { @round?.view(@player(name).role) }
 
@@ -114,6 +150,8 @@ pub fn Game.join(edit self, name: Str) {
 fn Game.team_size(self, team: Team) -> Int { @players.count(player => player.team == team) }
 
 pub fn Game.leave(edit self, name: Str) {
+  claim @players.is_empty() or (@scores == old @scores and @round_number == old @round_number)
+
   @players.retain(player => player.name != name)
   if @players.is_empty() { @reset() } else { @skip_empty_turns() }
 }
@@ -126,9 +164,17 @@ pub fn Game.switch_team(edit self, name: Str) {
 
 // After the last round, this begins a new game.
 pub fn Game.start_round(edit self) {
+  claim succeeds
+    == ((old self).turn() is none
+      and every team: Team { (old @players).count(player => player.team == team) >= 2 })
+  claim if fails { identical(self, old self) }
+  claim if succeeds and (old self).is_over() { @round_number == 1 and @scores == [0, 0] }
+
   // Within a game, the teams take turns and keep their points.
   claim if succeeds and not (old self).is_over() {
-    @villagers() != (old self).villagers() and @scores == old @scores
+    @villagers() != (old self).villagers()
+      and @scores == old @scores
+      and @round_number == old @round_number + 1
   }
 
   claim if succeeds {
@@ -141,13 +187,14 @@ pub fn Game.start_round(edit self) {
   @round_number += 1
   @round = Round(@deck.deal(), Snails(@rules.snail_count, @rules.appetite))
 
-  villagers = @villagers()
+  villagers = villagers_in(@round_number)
   for edit player in @players {
     player.role = if player.team == villagers { :guesser } else { :snail }
   }
 
   position = @players.find_where(player => player.team == villagers) else panic("no team is empty")
   writer = @players.remove(position)
+  @writers_teams = proof_only(@writers_teams + [writer.team])
   @players.push(Player { ..writer, role: :writer })
 }
 
@@ -155,6 +202,16 @@ pub fn Game.play(edit self, name: Str, move: Move) {
   // Only a guess scores, and only for the villagers.
   claim @score(@villagers().other()) == (old self).score(@villagers().other())
   claim if fails or move is not :guess(_) { @scores == old @scores }
+  claim if succeeds { (old self).turn() == @player(name).role }
+
+  // A guess earns the guesser's team just the points of the verdict that everyone is then shown.
+  claim if succeeds and move is :guess(text) {
+    team = @player(name).team
+    @view(name) is some(:revealed(errand, _, some(guess)))
+      and guess.text == text
+      and errand.deserves(text, guess.verdict)
+      and @score(team) == (old self).score(team) + points_for(guess.verdict)
+  }
 
   role = @player(name).role
   villagers = @villagers()
@@ -171,6 +228,14 @@ pub fn Game.play(edit self, name: Str, move: Move) {
   }
 
   @skip_empty_turns()
+}
+
+spec fn points_for(verdict: Verdict) -> Int {
+  match verdict {
+    :right => 3
+    :partly_right => 1
+    :wrong => 0
+  }
 }
 
 // Ends the current turn with whatever has been done so far.
@@ -191,4 +256,5 @@ fn Game.reset(edit self) {
   @round_number = 0
   @round = none
   @scores = [0, 0]
+  @writers_teams = proof_only([])
 }

@@ -1,11 +1,9 @@
 const names: List<Text> = ["ann", "bob", "cy", "di"]
 
 // Ann and cy are Lettuce, and bob and di are Radish.
-fn game_of_four() -> Game {
-  var game = Game(
-    Rules { turns: 2, snail_count: 2, appetite: 3, turn_time: 1m },
-    deck.parse("feed the cat", 0),
-  )
+fn game_of_four(turns: Turns = 2) -> Game {
+  var game =
+    Game(Rules { turns, snail_count: 2, appetite: 3, turn_time: 1m }, deck.parse("feed the cat", 0))
   for name in names { game.join(name) }
   game
 }
@@ -82,4 +80,18 @@ test "the game is forgotten when the last player leaves" {
   game.join("eve")
   expect game.view("eve") is none
   expect game.scores == [0, 0]
+}
+
+test "a game lasts until both teams have had their turns, however its rounds end" {
+  turns: Turns = each(1..=3)
+  var game = game_of_four(turns), writers_teams = List<Team>()
+  while not game.is_over() {
+    game.start_round()
+    writers_teams.push(game.player(game.named(:writer)).team)
+    if game.round_number % 3 == 0 { game.play(game.named(:writer), :write("puss")) }
+    while game.turn() is not none { game.time_out() }
+  }
+
+  expect Team.all.all(team => writers_teams.count(each => each == team) == turns)
+  expect game.leader() is none
 }

@@ -23,6 +23,15 @@ pub type Round {
   claim if @stage is :nibbling | :guessing { @note is not none }
   claim if @guess is not none { @stage is :over }
 
+  // A round only goes forward, and what was done in a turn stays as it is once that turn is over.
+  claim every method {
+    @errand == old @errand
+      and Int(@stage) >= Int(old @stage)
+      and (old @stage is :writing or @note == old @note)
+      and (old @stage is :nibbling or @snails == old @snails)
+      and (old @stage is :guessing or @guess == old @guess)
+  }
+
 pub type Refusal = not_your_turn | no_note | no_guess | guess_size(key_words: Int)
 
 pub Refusal is Shown {
