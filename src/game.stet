@@ -204,6 +204,17 @@ pub fn Game.play(edit self, name: Str, move: Move) {
   claim if fails or move is not :guess(_) { @scores == old @scores }
   claim if succeeds { (old self).turn() == @player(name).role }
 
+  // The round gets the note and the trail just as they were given.
+  claim if succeeds and move is :write(text) {
+    @round is some(current) and current.page() is some(page) and grid.is_layout_of(text, page)
+  }
+
+  claim if succeeds and move is :crawl(trail) {
+    @round is some(current)
+      and old @round is some(earlier)
+      and current.trails() == earlier.trails() + [trail]
+  }
+
   // A guess earns the guesser's team just the points of the verdict that everyone is then shown.
   claim if succeeds and move is :guess(text) {
     team = @player(name).team

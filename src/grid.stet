@@ -1,4 +1,5 @@
 // The small grid that a note is written on: its squares, and how text is laid out and drawn there.
+part proofs/grid
 
 pub const width = 10
 pub const height = 4
@@ -18,6 +19,13 @@ pub data Square { column: Column, row: Row }
 
 // Reads a name such as "c2".
 pub fn Square.parse(text: Str) -> Square? {
+  claim every square: Square {
+    (result == square)
+      == (text.size == 2
+        and (text[0] == 'a' + square.column or text[0] == 'A' + square.column)
+        and text[1] == '1' + square.row)
+  }
+
   [letter, digit] = text.bytes else return none
   Square {
     column: try Column.of(Int(letter.lower_ascii()) - 'a'),
@@ -55,13 +63,29 @@ pub LayoutError is Shown {
 
 // Writes text in capitals, wrapping it at its spaces. `/` starts a row, and `_` is a blank square.
 pub fn lay_out(text: Str) -> Grid {
+  claim succeeds == fits_grid(text)
+  claim if succeeds { is_layout_of(text, result) }
+
   if not text.bytes.all(byte => ' ' <= byte < slime) { fail LayoutError.bad_character }
-  rows = text.upper_ascii().split('/').list().flat_map(line => wrap(line))
+  capitals = text.upper_ascii()
+  lines = capitals.bytes.split('/').list()
+  rows = lines.flat_map(line => wrap(line))
+  prove capitals.bytes == text.bytes.map(byte => byte.upper_ascii())
+  prove rows == typed_rows(text)
   if rows.size > height { fail LayoutError.too_many_rows(rows.size) }
 
   var page = Grid { marks: [' '; area] }
   for row, line in rows {
-    for column, byte in line.bytes {
+    invariant every index in 0..area {
+      page.marks[index] == if index < row * width { mark_at(rows, index) } else { ' ' }
+    }
+
+    prove line.size <= width
+    for column, byte in line {
+      invariant every index in 0..area {
+        page.marks[index] == if index < row * width + column { mark_at(rows, index) } else { ' ' }
+      }
+
       if byte != '_' { page.marks[Square { column, row }.index()] = byte }
     }
   }
@@ -70,24 +94,85 @@ pub fn lay_out(text: Str) -> Grid {
 }
 
 // Returns at least one row. A word is only broken if it's wider than the grid.
-fn wrap(line: Str) -> List<Text> {
-  var rows = List<Text>(), row = ""
-  for word in line.words() {
+fn wrap(line: [u8]) -> List<List<u8>> {
+  claim result == wrapped(line.word_list())
+
+  var rows = List<List<u8>>(), row = List<u8>()
+  words = line.words().list()
+  for number, word in words {
+    invariant rows + [row] == wrapped(words[..number])
+
     if not row.is_empty() {
       if row.size + 1 + word.size <= width {
         row.push(' ')
       } else {
-        rows.push(replace(edit row, ""))
+        rows.push(replace(edit row, []))
       }
     }
 
-    for c in word.chars {
-      if row.size == width { rows.push(replace(edit row, "")) }
-      row.push_char(c)
+    spec full_rows = rows
+    spec start = row
+    for at, byte in word {
+      invariant rows + [row] == full_rows + broken(start + word[..at])
+
+      proof broken_grows(start + word[..at], byte)
+      prove start + word[..at + 1] == start + word[..at] + [byte]
+      if row.size == width { rows.push(replace(edit row, [])) }
+      row.push(byte)
     }
+
+    prove words[..number + 1][..number] == words[..number]
   }
 
   rows + [row]
+}
+
+pub spec fn fits_grid(text: [u8]) -> Bool {
+  opaque
+
+  (every byte in text { ' ' <= byte < '~' }) and typed_rows(text).size <= height
+}
+
+// Each square has the character that was typed for it, or else is blank.
+pub spec fn is_layout_of(text: [u8], page: Grid) -> Bool {
+  opaque
+
+  every index in 0..area { page.marks[index] == mark_at(typed_rows(text), index) }
+}
+
+spec fn mark_at(rows: [List<u8>], index: Int) -> u8 {
+  row = rows.get(index / width) else return ' '
+  byte = row.get(index % width) else return ' '
+  if byte == '_' { ' ' } else { byte }
+}
+
+spec fn typed_rows(text: [u8]) -> List<List<u8>> {
+  claim every row in result { row.size <= width }
+
+  text.map(byte => byte.upper_ascii()).parts('/').flat_map(line => wrapped(line.word_list()))
+}
+
+// Each word follows the one before, after one space, or starts a row if it doesn't fit there.
+spec fn wrapped(words: [List<u8>]) -> List<List<u8>> {
+  claim result.size >= 1 and every row in result { row.size <= width }
+
+  word = words.last() else return [[]]
+  rows = wrapped(words[..words.size - 1])
+  (full_rows, row) = (rows[..rows.size - 1], rows[rows.size - 1])
+  if row.is_empty() {
+    full_rows + broken(word)
+  } else if row.size + 1 + word.size <= width {
+    full_rows + [row + [' '] + word]
+  } else {
+    rows + broken(word)
+  }
+}
+
+spec fn broken(word: [u8]) -> List<List<u8>> {
+  decreases word.size
+  claim result.size >= 1 and every row in result { row.size <= width }
+
+  if word.size <= width { [word] } else { [word[..width]] + broken(word[width..]) }
 }
 
 pub fn Grid.draw(self) -> Text {

@@ -24,6 +24,12 @@ test "only a word that's wider than the grid is broken" {
   expect rows_of("a hippopotamus is")[..3] == ["1|A.........|", "2|HIPPOPOTAM|", "3|US.IS.....|"]
 }
 
+test "a word wraps just when it doesn't fit" {
+  expect rows_of("abcd efghi j")[..2] == ["1|ABCD.EFGHI|", "2|J.........|"]
+  expect rows_of("abcd efghij")[..2] == ["1|ABCD......|", "2|EFGHIJ....|"]
+  expect rows_of("abcdefghij/k")[..2] == ["1|ABCDEFGHIJ|", "2|K.........|"]
+}
+
 expect lay_out("x".repeat(40)).marks.all(mark => mark == 'X')
 expect lay_out("x".repeat(41)) fails :too_many_rows(5)
 expect lay_out("a/b/c/d/e") fails :too_many_rows(5)

@@ -58,12 +58,21 @@ pub fn Round.turn(self) -> Role? {
   }
 }
 
+// These let other modules' claims speak of the secrets, which their code can't read.
+pub spec fn Round.page(self) -> Grid? { @note?.page }
+pub spec fn Round.trails(self) -> List<List<Square>> { @snails.trails }
+
 // Replaces the draft.
 pub fn Round.write(edit self, role: Role, text: Str) {
   claim if succeeds { role is :writer and old @stage is :writing } else { self == old self }
 
   // Any other refusal could name one of the errand's words.
   claim if role is not :writer or old @stage is not :writing { fails Refusal.not_your_turn }
+
+  claim if succeeds { @page() is some(page) and grid.is_layout_of(text, page) }
+  claim if role is :writer and old @stage is :writing and grid.lay_out(text) returns page {
+    succeeds == note.avoids_errand(page, @errand)
+  }
 
   if role is not :writer or @stage is not :writing { fail Refusal.not_your_turn }
   @note = Note(@errand, grid.lay_out(text))
