@@ -137,8 +137,23 @@ pub spec fn fits_grid(text: [u8]) -> Bool {
 pub spec fn is_layout_of(text: [u8], page: Grid) -> Bool {
   opaque
 
-  every index in 0..area { page.marks[index] == mark_at(typed_rows(text), index) }
+  fits_grid(text)
+    and every index in 0..area { page.marks[index] == mark_at(typed_rows(text), index) }
 }
+
+// No letter is lost, added or put out of order on its way to the grid.
+pub proof fn layout_keeps_letters(text: [u8], page: Grid) {
+  require is_layout_of(text, page)
+  claim letters_in(page.marks) == letters_in(text.map(byte => byte.upper_ascii()))
+
+  capitals = text.map(byte => byte.upper_ascii())
+  parts_keep_letters(capitals)
+  lines_keep_letters(capitals.parts('/'))
+  squares_keep_letters(typed_rows(text), page.marks, height)
+  prove page.marks[..height * width] == page.marks[..]
+}
+
+pub spec fn letters_in(text: [u8]) -> List<u8> { text.filter(byte => byte.is_letter()) }
 
 spec fn mark_at(rows: [List<u8>], index: Int) -> u8 {
   row = rows.get(index / width) else return ' '

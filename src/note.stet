@@ -1,6 +1,8 @@
 // The rule that a note can't use its errand's own words.
-import ./errand { Errand, Word }
-import ./grid { Grid, Square, area, width }
+part proofs/note
+
+import ./errand { Errand, Word, is_key_word, runs_in, spelling_of }
+import ./grid { Grid, Square, area, letters_in, width }
 
 // A page that has been checked against its errand.
 pub type Note { pub readonly errand: Errand, pub readonly page: Grid }
@@ -24,6 +26,24 @@ pub fn Note.new(take errand: Errand, page: Grid) -> Note fails ForbiddenWord {
 
   for word in errand.words { check_word(page, word) }
   Note { errand, page }
+}
+
+// The rule from end to end, with no grid or list of words in between: the letters that the writer
+// typed, run together, have no key word of the errand as the host typed it.
+pub proof fn typed_note_has_no_key_word(typed: [u8], note: Note, run: [u8]) {
+  require grid.is_layout_of(typed, note.page)
+  require runs_in(note.errand.text).has(run), is_key_word(spelling_of(run))
+  claim not letters_in(typed.map(byte => byte.upper_ascii())).contains(spelling_of(run))
+
+  grid.layout_keeps_letters(typed, note.page)
+  prove any word in note.errand.words { word.is_key and word.text.bytes == spelling_of(run) }
+  prove every word in note.errand.words {
+    if word.is_key and not word.text.is_empty() {
+      not letters_in(note.page.marks).contains(word.text)
+    }
+  } by {
+    avoided_word_is_absent(note.page, word.text)
+  }
 }
 
 fn check_word(page: Grid, word: Word) fails ForbiddenWord {
