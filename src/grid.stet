@@ -191,18 +191,62 @@ spec fn broken(word: [u8]) -> List<List<u8>> {
 }
 
 pub fn Grid.draw(self) -> Text {
-  rows = List.filled_by(height, row => @draw_row(row))
-  "{column_labels}\n{border}\n{rows.join("\n")}\n{border}"
+  claim result.bytes == picture(self).join("\n")
+
+  @draw_lines().join("\n")
+}
+
+pub fn Grid.draw_lines(self) -> List<Text> {
+  claim result.map(line => line.bytes) == picture(self)
+
+  heading: List<Text> = [column_labels, border]
+  heading + List.filled_by(height, row => @draw_row(row)) + [border]
+}
+
+// The lines that players should see. It shares no text with the code that draws them.
+pub spec fn picture(page: Grid) -> List<List<u8>> {
+  claim result.size == height + 3
+
+  // A square's mark is under its column's letter, on the line that starts with its row's number.
+  claim every square: Square {
+    (line, at) = (result[2 + square.row], 4 + 2 * square.column)
+    line[at] == page.at(square)
+      and line[0] == '1' + square.row
+      and result[0][at] == 'a' + square.column
+  }
+
+  [
+    "    a b c d e f g h i j",
+    "  +---------------------+",
+    "1 | " + spaced(page.marks[0..10]) + "|",
+    "2 | " + spaced(page.marks[10..20]) + "|",
+    "3 | " + spaced(page.marks[20..30]) + "|",
+    "4 | " + spaced(page.marks[30..40]) + "|",
+    "  +---------------------+",
+  ]
+}
+
+spec fn spaced(marks: [u8]) -> List<u8> {
+  claim result.size == 2 * marks.size
+  claim every at in 0..marks.size { result[2 * at] == marks[at] }
+
+  last = marks.last() else return []
+  spaced(marks[..marks.size - 1]) + [last, ' ']
 }
 
 fn Grid.draw_row(self, row: Row) -> Text {
   // Each mark stands under its own column's label.
   claim every column in 0..width { result[4 + 2 * column] == @marks[row * width + column] }
+  claim result.bytes
+    == [u8(row + '1')] + " | " + spaced(@marks[row * width..(row + 1) * width]) + "|"
 
   var line = ""
   line.push(u8(row + '1'))
   line.add(" | ")
   for column in 0..width {
+    invariant line.bytes
+      == [u8(row + '1')] + " | " + spaced(@marks[row * width..row * width + column])
+
     line.push(@at(Square { column, row }))
     line.push(' ')
   }

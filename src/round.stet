@@ -151,10 +151,23 @@ pub fn Round.view(self, role: Role) -> View {
   // The delivery is the note itself, square for square, apart from what the snails crossed.
   claim (result is :delivered(_, _)) == (@stage is :guessing)
   claim if result is :delivered(remains, _) {
-    @note is some(written) and every square: Square {
-      remains.at(square)
-        == if is_crossed(@snails.trails, square) { slime } else { written.page.at(square) }
-    }
+    @page() is some(page) and are_remains(remains, page, @trails())
+  }
+
+  // The reveal has the note as it was written, beside the same remains.
+  claim (result is :revealed(_, _, _)) == (@stage is :over)
+  claim if result is :revealed(errand, mail, guess) {
+    errand == @errand and guess == @guess and mail?.original == @page()
+  }
+
+  claim if result is :revealed(_, some(mail), _) {
+    are_remains(mail.remains, mail.original, @trails())
+  }
+
+  // The writer and the snails work on that same note.
+  claim if result is :composing(_, draft) { draft == @page() }
+  claim if result is :nibbling(_, remains, _) {
+    @page() is some(page) and are_remains(remains, page, @trails())
   }
 
   match (@stage, role) {
@@ -168,6 +181,12 @@ pub fn Round.view(self, role: Role) -> View {
       mail = @note.map(written => Mail { original: written.page, remains: @remains() })
       :revealed(@errand, mail, @guess)
     }
+  }
+}
+
+spec fn are_remains(remains: Grid, page: Grid, trails: [List<Square>]) -> Bool {
+  every square: Square {
+    remains.at(square) == if is_crossed(trails, square) { slime } else { page.at(square) }
   }
 }
 

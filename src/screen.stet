@@ -1,7 +1,9 @@
 // The words that players read.
+part proofs/screen
+
 import ./errand { Errand, Verdict }
 import ./game { Game, Team, min_team_size }
-import ./grid
+import ./grid { Grid, picture }
 import ./round { Guess, Mail, Role, View }
 
 pub const help = """
@@ -35,13 +37,49 @@ pub fn teams(game: Game) -> Text {
 
 // How the game looks to one player.
 pub fn look(game: Game, name: Str, time_left: Duration) -> Text {
+  claim if game.view(name) is some(view) and mail_in(view) is some(lines) {
+    result.bytes.contains("\n" + lines.join("\n") + "\n")
+  }
+
   view = game.view(name) else return lobby
   clock = if game.turn() is none { "" } else { ", {time_left.seconds()}s left" }
   rounds = 2 * i128(game.rules.turns)
   title = "--- Round {game.round_number} of {rounds}: mail for {game.villagers().title}{clock} ---"
-  "\n{title}\n{describe(view, game, game.player(name).role).join("\n")}"
+  paragraphs = describe(view, game, game.player(name).role)
+  shown = "\n{title}\n{paragraphs.join("\n")}"
+  spec parts = paragraphs.map(paragraph => paragraph.bytes)
+  prove if mail_in(view) is some(lines) {
+    shown.bytes.contains("\n" + lines.join("\n") + "\n")
+  } by {
+    prove shown.bytes == "\n" + title.bytes + "\n" + parts.join("\n")
+    if mail_in(view) is some(lines) {
+      joined_has_part("\n" + title.bytes + "\n", parts, lines.join("\n"))
+    }
+  }
+
+  shown
 }
 
+// The grids that a view should show, as whole lines of the screen.
+spec fn mail_in(view: View) -> List<List<u8>>? {
+  match view {
+    :composing(_, some(page)) | :nibbling(_, page, _) | :delivered(page, _) => picture(page)
+    :revealed(_, some(mail), _) => comparison_of(mail)
+    :composing(_, none)
+      | :lurking(_)
+      | :awaiting_note
+      | :awaiting_delivery
+      | :revealed(_, none, _) => none
+  }
+}
+
+spec fn comparison_of(mail: Mail) -> List<List<u8>> {
+  (left, right) = (picture(mail.original), picture(mail.remains))
+  ["    As written                    As delivered"]
+    + range_list(0, grid.height + 3).map(at => left[at].pad_end(30, ' ') + right[at])
+}
+
+// A claim here would hide the body from the proof in secrecy.stet, which has to look inside.
 fn describe(view: View, game: Game, role: Role) -> List<Text> {
   match view {
     :composing(errand, none) => [
@@ -97,10 +135,12 @@ fn snail_supply(count: Int, game: Game) -> Text {
 }
 
 fn outcome(errand: Errand, mail: Mail?, guess: Guess?) -> List<Text> {
+  claim if mail is some(both) {
+    result.size > 1 and result[result.size - 1].bytes == comparison_of(both).join("\n")
+  }
+
   answer = "The errand was: {errand.text}"
-  Mail { original, remains } = mail else return ["No note was written.", answer]
-  comparison =
-    side_by_side("    As written\n{original.draw()}", "    As delivered\n{remains.draw()}")
+  comparison = side_by_side(mail else return ["No note was written.", answer])
   Guess { text, verdict } = guess else return ["Nobody guessed.", answer, comparison]
   [
     "The guess was:  {text}",
@@ -116,11 +156,17 @@ table remark(verdict: Verdict) -> Str {
   :wrong        => "The snails had the best of that."
 }
 
-// Both texts have the same number of lines.
-fn side_by_side(left: Str, right: Str) -> Text {
-  (lefts, rights) = (left.lines(), right.lines())
-  List.filled_by(lefts.size, index => lefts[index].pad_end(30) + rights[index]).join("\n")
+fn side_by_side(mail: Mail) -> Text {
+  claim result.bytes == comparison_of(mail).join("\n")
+
+  (left, right) = (mail.original.draw_lines(), mail.remains.draw_lines())
+  heading: List<Text> = [beside("    As written", "    As delivered")]
+  lines = heading + List.filled_by(left.size, index => beside(left[index], right[index]))
+  prove lines.map(line => line.bytes) == comparison_of(mail)
+  lines.join("\n")
 }
+
+fn beside(left: Str, right: Str) -> Text { left.pad_end(30) + right }
 
 fn what_next(game: Game) -> Text {
   if not game.is_over() {
