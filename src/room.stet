@@ -102,16 +102,33 @@ fn Room.change_game<E>(edit self, edit tx: Tx, change: fn(edit Game) fails E) fa
 }
 
 fn Room.show(edit self, edit tx: Tx, name: Str) {
+  claim (old self).is_told(self, name, screen.look(@game, name, @time_left))
+
   @tell(edit tx, name, screen.look(@game, name, @time_left))
 }
 
 pub fn Room.tell(edit self, edit tx: Tx, name: Str, text: Str) {
+  claim (old self).is_told(self, name, text)
+
   edit outbox = @outboxes.at_to_edit(name)
   if outbox.is_last { return }
   outbox.is_last = outbox.text.size + text.size > max_outbox_size
   outbox.text.add(if outbox.is_last { "! You fell too far behind." } else { text })
   outbox.text.push('\n')
   tx.wake_all(output_for(name))
+}
+
+// In `later`, the text has been added whole to this player's outbox and to nobody else's, unless
+// they had quit or are too far behind.
+spec fn Room.is_told(self, later: Room, name: Str, text: Str) -> Bool {
+  @outboxes.get(name) is some(before)
+    and later.outboxes.get(name) is some(after)
+    and (if not before.is_last and before.text.size + text.size <= 65_536 {
+      not after.is_last and after.text.bytes == before.text.bytes + text.bytes + "\n"
+    })
+    and every other: Text {
+      other == name or later.outboxes.get(other) == @outboxes.get(other)
+    }
 }
 
 fn Room.tell_everyone(edit self, edit tx: Tx, text: Str) {

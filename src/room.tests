@@ -2,6 +2,7 @@ import sim
 import ./deck
 import ./game { Rules }
 import ./grid { Square }
+import ./note { ForbiddenWord }
 
 type Person = ann | bob | cy | di | eve
 
@@ -76,11 +77,12 @@ fn with_warm_up(steps: [(Person, Action)]) -> List<(Person, Action)> {
   turns + List.filled(2 * Sim.below(2), (Person.eve, Action.come_or_go)) + steps
 }
 
-test "whatever players do, the game never sticks and guessers learn no secret" (
+test "whatever players do, the game never sticks, screens keep up and guessers learn no secret" (
   steps: List<(Person, Action)>,
 ) {
   var world = World("okapi", "zebra")
   for (person, action) in with_warm_up(steps) {
+    before = copy world.room.game
     world.act(person.name, action)
     game = copy world.room.game
     turn = game.turn()
@@ -89,6 +91,11 @@ test "whatever players do, the game never sticks and guessers learn no secret" (
 
     for player in game.players {
       text = world.room.take_outbox(player.name).text
+      is_new = not before.players.any(earlier => earlier.name == player.name)
+      if is_new or game.view(player.name) != before.view(player.name) {
+        expect text.contains(screen.look(game, player.name, world.room.time_left))
+      }
+
       if player.role is :writer | :snail or turn is none { continue }
       expect not text.lower_ascii().contains("okapi")
       expect turn == :guesser or not text.contains("E B R A")
@@ -127,4 +134,60 @@ test "no one action, by any role in any turn, tells a guesser or an onlooker a s
   turns = List.filled(each(1..=3), (Person.ann, Action.take_turn))
   eve_comes_back = List.filled(2, (Person.eve, Action.come_or_go))
   expect_same_lines_in_two_worlds(turns + eve_comes_back + [(each(Person.all), each(Action.all))])
+}
+
+// Types a line as a player would.
+fn Room.type_line(edit self, name: Str, line: Str) {
+  var tx = Tx.for_test()
+  @run(edit tx, name, command.parse(line))
+}
+
+// Reads a grid off the screen as a player would: by the row numbers that stand at `indent`.
+fn read_grid(shown: Str, indent: Int) -> Text {
+  rows =
+    shown.lines().filter(line => line.size > indent + 2 and line[indent + 1..].starts_with(" | "))
+  expect rows.map(row => row[indent]) == "1234".bytes
+  var marks = ""
+  for index in 0..40 { marks.push(rows[index / 10][indent + 4 + 2 * (index % 10)]) }
+  marks
+}
+
+type Typeable = u8 where ' ' <= it < '~'
+
+// Each square is typed by itself, with `_` for a blank, so where it belongs is plain.
+test "every surviving letter goes from the typed line to the same square of each screen" (
+  squares: [Typeable; 40],
+  bites: [Square; 2],
+) {
+  var typed = "", written = ""
+  for byte in squares {
+    is_blank = byte is ' ' | '/' | '_'
+    typed.push(if is_blank { '_' } else { byte })
+    written.push(if is_blank { ' ' } else { byte.upper_ascii() })
+  }
+
+  var world = World("okapi", "")
+  world.room.type_line("ann", "start")
+  world.room.type_line("ann", "write {typed}") catch ForbiddenWord(why) {
+    expect written.bytes.filter(byte => byte.is_letter()).contains(why.spelling)
+    return
+  }
+
+  world.room.type_line("ann", "done")
+  var remains = copy written.bytes
+  for bite in bites {
+    for person in Person.all { _ = world.room.take_outbox(person.name) }
+    world.room.type_line("bob", "crawl {bite}")
+    remains[10 * bite.row + bite.column] = '~'
+  }
+
+  for person in Person.all {
+    expect read_grid(world.room.take_outbox(person.name).text, 0).bytes == remains
+  }
+
+  world.room.type_line("cy", "guess feed")
+  for person in Person.all {
+    shown = world.room.take_outbox(person.name).text
+    expect read_grid(shown, 0) == written and read_grid(shown, 30).bytes == remains
+  }
 }
