@@ -41,6 +41,7 @@ pub type Game {
   claim @round_number <= 2 * @rules.turns and (@round is none) == (@round_number == 0)
   claim @writers_teams.count_of(:lettuce) == (@round_number + 1) / 2
   claim @writers_teams.count_of(:radish) == @round_number / 2
+  claim if @round is some(current) { current.has_snails(@rules.snail_count, @rules.appetite) }
 
   // While a round lasts, it has one writer at most, and nobody plays for the other side.
   claim if @round?.turn() is not none {
@@ -79,7 +80,11 @@ pub Refusal is Shown {
 
 pub fn Game.new(rules: Rules, take deck: Deck) -> Game { Game { rules, deck } }
 
-pub fn Game.player(self, name: Str) -> Player { @players[@position_of(name)] }
+pub fn Game.player(self, name: Str) -> Player {
+  claim result.name == name and @players.has(result)
+
+  @players[@position_of(name)]
+}
 
 fn Game.position_of(self, name: Str) -> Int {
   @players.find_where(player => player.name == name) else panic("only those who joined can play")
@@ -135,6 +140,13 @@ pub fn Game.audience(self, name: Str) -> List<Player> {
       and every listener in result { listener.role == @player(name).role }
   }
 
+  claim fails == (@turn() is not none and @player(name).role is :writer)
+  claim if succeeds {
+    every player in @players {
+      if @turn() is none or player.role == @player(name).role { result.has(player) }
+    }
+  }
+
   if @turn() is none { return @players }
   role = @player(name).role
   if role is :writer { fail Refusal.writer_talking }
@@ -143,6 +155,8 @@ pub fn Game.audience(self, name: Str) -> List<Player> {
 
 // A newcomer only watches the round that's under way, since they may have just left it as a snail.
 pub fn Game.join(edit self, name: Str) {
+  claim @players.last() is some(player) and player.name == name and player.role is :onlooker
+
   team: Team = if @team_size(:radish) < @team_size(:lettuce) { :radish } else { :lettuce }
   @players.push(Player { name, team, role: :onlooker })
 }
@@ -150,6 +164,7 @@ pub fn Game.join(edit self, name: Str) {
 fn Game.team_size(self, team: Team) -> Int { @players.count(player => player.team == team) }
 
 pub fn Game.leave(edit self, name: Str) {
+  claim @players == (old @players).filter(player => player.name != name)
   claim @players.is_empty() or (@scores == old @scores and @round_number == old @round_number)
 
   @players.retain(player => player.name != name)
@@ -168,6 +183,10 @@ pub fn Game.start_round(edit self) {
     == ((old self).turn() is none
       and every team: Team { (old @players).count(player => player.team == team) >= 2 })
   claim if fails { identical(self, old self) }
+  claim if succeeds {
+    @round is some(current) and current.page() is none and current.trails().is_empty()
+  }
+
   claim if succeeds and (old self).is_over() { @round_number == 1 and @scores == [0, 0] }
 
   // Within a game, the teams take turns and keep their points.

@@ -95,3 +95,24 @@ test "a game lasts until both teams have had their turns, however its rounds end
   expect Team.all.all(team => writers_teams.count(each => each == team) == turns)
   expect game.leader() is none
 }
+
+test "each of a team's players writes before any writes again" {
+  var game = game_of_four(6), writers = List<Text>()
+  for name in ["eve", "flo"] { game.join(name) }
+  while not game.is_over() {
+    game.start_round()
+    writers.push(game.named(:writer))
+    game.time_out()
+  }
+
+  expect writers.join(" ") == "ann bob cy di eve flo ann bob cy di eve flo"
+}
+
+test "a name that begins another is a different player" {
+  var game = game_of_four()
+  game.start_round()
+  game.join("an")
+  expect game.play("an", :write("puss")) fails round.Refusal.not_your_turn
+  game.leave("an")
+  expect game.turn() == :writer
+}

@@ -62,6 +62,10 @@ pub fn Round.turn(self) -> Role? {
 pub spec fn Round.page(self) -> Grid? { @note?.page }
 pub spec fn Round.trails(self) -> List<List<Square>> { @snails.trails }
 
+pub spec fn Round.has_snails(self, count: Int, appetite: Int) -> Bool {
+  @snails.count == count and @snails.appetite == appetite
+}
+
 // Replaces the draft.
 pub fn Round.write(edit self, role: Role, text: Str) {
   claim if succeeds { role is :writer and old @stage is :writing } else { self == old self }
@@ -83,6 +87,7 @@ pub fn Round.crawl(edit self, role: Role, trail: [Square]) {
   claim if role is not :snail or old @stage is not :nibbling { fails Refusal.not_your_turn }
   claim if succeeds { @snails.trails == old @snails.trails + [trail] }
   claim @note == old @note
+  claim if role is :snail and old @stage is :nibbling { succeeds == (old @snails).may_crawl(trail) }
 
   if role is not :snail or @stage is not :nibbling { fail Refusal.not_your_turn }
   @snails.crawl(trail)
@@ -150,6 +155,10 @@ pub fn Round.view(self, role: Role) -> View {
 
   // The delivery is the note itself, square for square, apart from what the snails crossed.
   claim (result is :delivered(_, _)) == (@stage is :guessing)
+  claim if result is :delivered(_, key_words) {
+    key_words == @errand.words.count(word => word.is_key)
+  }
+
   claim if result is :delivered(remains, _) {
     @page() is some(page) and are_remains(remains, page, @trails())
   }

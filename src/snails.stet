@@ -31,8 +31,7 @@ pub fn Snails.new(count: Count, appetite: Count) -> Snails { Snails { count, app
 pub fn Snails.hungry(self) -> Int { @count - @trails.size }
 
 pub fn Snails.crawl(edit self, trail: [Square]) fails BadTrail {
-  claim succeeds
-    == (old @trails.size < @count and 1 <= trail.size <= @appetite and is_connected(trail))
+  claim succeeds == (old self).may_crawl(trail)
   claim @trails == if succeeds { old @trails + [trail] } else { old @trails }
   claim @count == old @count and @appetite == old @appetite
 
@@ -59,6 +58,10 @@ pub fn Snails.remains(self, page: Grid) -> Grid {
   }
 
   remains
+}
+
+pub spec fn Snails.may_crawl(self, trail: [Square]) -> Bool {
+  @trails.size < @count and 1 <= trail.size <= @appetite and is_connected(trail)
 }
 
 pub spec fn is_crossed(trails: [List<Square>], square: Square) -> Bool {
