@@ -9,6 +9,21 @@ expect parse("write") fails :usage(_)
 expect parse("crawl a1 z9") fails :bad_square("z9")
 expect parse("crawl A1,b1") == :move(:crawl([Square.numbered(0), Square.numbered(1)]))
 
+type Visible = u8 where '!' <= it <= '~'
+
+test "a note, a guess and talk are passed on whole, up to the longest line" (ends: [Visible; 2]) {
+  text = "{Char(ends[0])}{each("", " ", ", a  b/_".repeat(63))}{Char(ends[1])}"
+  expect parse("write {text}") == :move(:write(text))
+  expect parse("guess {text}") == :move(:guess(text))
+  expect parse("say {text}") == :say(text)
+}
+
+test "a trail is passed on whole and in order" (squares: List<Square>) {
+  trail = squares + List.filled_by(each(0, 40), index => Square.numbered(index))
+  names = trail.map(square => "{square}").join(each(" ", ",", ", "))
+  expect parse("crawl {names}") == :move(:crawl(trail))
+}
+
 test "any line is either a command or refused" (line: List<u8>) {
   _ = parse(line) catch _ { return }
 }

@@ -10,6 +10,12 @@ test "the order depends on the seed" {
   expect one.deal() != other.deal()
 }
 
+test "an errand is its whole line" {
+  line = each("feed the cat, then the dog; don't dawdle! # really", "ox ".repeat(66) + "go")
+  var deck = parse("{line}\n", 0)
+  expect deck.deal().text == line
+}
+
 expect parse("# nothing\n\n", 0) fails :empty
 expect parse("bake\n\nto the\n", 0) fails :bad_line(3, :no_key_word)
 expect parse("x".repeat(201), 0) fails :bad_line(1, :too_long)

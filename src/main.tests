@@ -5,13 +5,11 @@ import server/scenarios { checkpoint, close, send_sigterm, wait, write_bytes }
 // Ann and cy join Lettuce, and bob and di join Radish.
 const four: [Str] = ["ann", "bob", "cy", "di"]
 
-fn with_server(scene: fn()) {
-  scenarios.run(
-    main,
-    settings: ["--listen", "127.0.0.1:8090", "--errands", "list", "--turns", "1", "--snails", "2"],
-    files: [("list", "feed the cat\n")],
-    scene,
-  )
+fn with_server(scene: fn()) { with_host("--turns 1 --snails 2", "feed the cat\n", scene) }
+
+fn with_host(options: Str, list: Str, scene: fn()) {
+  settings = "--listen 127.0.0.1:8090 --errands list {options}".words().list()
+  scenarios.run(main, settings: settings, files: [("list", list)], scene)
 }
 
 // Types a line on the named connection, and returns all that it hasn't read yet.
@@ -71,6 +69,28 @@ test "a typo or a long line doesn't cost a player their seat" with scenarios {
   })
 }
 
+test "a name has 1 to 16 characters, and a line at most 512 bytes" with scenarios {
+  with_server(() => {
+    for name in ["", "x".repeat(17)] { expect send("ann", name).contains("! A name is 1 to 16") }
+    expect send("ann", "x".repeat(16)).contains("* {"x".repeat(16)} joined")
+    expect send("ann", "say {"a".repeat(508)}").ends_with("> {"a".repeat(508)}\n")
+    expect send("ann", "say {"a".repeat(509)}") == "! That line is too long.\n"
+  })
+}
+
+test "a minute's silence closes a connection only if it has no name" with scenarios {
+  with_server(() => {
+    join(["ann"])
+    _ = receive("mute")
+    wait(58s)
+    expect receive("mute") == ""
+    wait(3s)
+    expect receive("mute") == "! You took too long to give a name.\n"
+    wait(1h)
+    expect send("ann", "say hi") == "<ann> hi\n"
+  })
+}
+
 test "a shutdown says goodbye, and doesn't wait for idle players" with scenarios {
   with_server(() => {
     join(["ann"])
@@ -98,6 +118,45 @@ test "the server doesn't start with a bad list or a bad option" with scenarios {
     expect bad_list.stderr.contains("line 2 of the list of errands: an errand needs a word")
     expect scenarios.run_command("--listen 127.0.0.1:8090 --errands missing").exit_code == 1
     expect scenarios.run_command("--listen 127.0.0.1:8090 --appetite 0").exit_code == 2
+  })
+}
+
+test "the host's options and errand are the ones that are played" with scenarios {
+  chore = "Take the vicar's three geese to market, and bring back a box"
+  with_host("--turns 4 --snails 2 --appetite 1 --time 45s", chore, () => {
+    join(four)
+    briefing = send("ann", "start")
+    expect briefing.contains("Round 1 of 8: mail for Lettuce, 45s left")
+    expect briefing.contains("errand: {chore}\n")
+    expect briefing.contains(
+      "TAKE, THE, VICAR, THREE, GEESE, TO, MARKET, AND, BRING, BACK, A, BOX\n"
+    )
+    expect receive("bob").contains("errand: {chore}\n")
+    expect send("ann", "write boxes").contains("spell BOX, which is forbidden")
+
+    _ = send("ann", "write honk\ndone")
+    expect send("bob", "crawl a1 b1").ends_with("! A snail only has room for 1 square.\n")
+    _ = send("bob", "crawl a1\ncrawl b1")
+    expect receive("cy").contains("The errand has 8 key words.")
+    expect send("cy", "guess {chore}").contains("The errand was: {chore}\nErrand done! 3 points.")
+  })
+}
+
+test "with no options, each start of the server deals the standard list afresh" with scenarios {
+  scenarios.run(main, settings: ["--listen", "127.0.0.1:8090"], () => {
+    var briefings = Set<Text>()
+    for _ in 0..5 {
+      join(four)
+      briefing = send("ann", "start")
+      expect briefing.contains("Round 1 of 6: mail for Lettuce, 120s left")
+      expect briefing.contains("Beware of 3 snails with an appetite of 4 squares.")
+      briefings.add(briefing)
+      scenarios.kill()
+      for player in four { close(player) }
+      scenarios.start([])
+    }
+
+    expect briefings.size > 1
   })
 }
 
@@ -269,6 +328,29 @@ test "when time is up, a round moves on with what has been done" with scenarios 
 
     wait(5m)
     expect send("cy", "who") == "Lettuce (0 points): ann, cy\nRadish (0 points): bob, di\n"
+  })
+}
+
+test "coming and going doesn't buy more time" with scenarios {
+  with_server(() => {
+    join(four)
+    _ = send("ann", "start")
+    wait(60s)
+    join(["eve"])
+    close("eve")
+    wait(62s)
+    expect receive("cy").contains("* Time's up.")
+  })
+}
+
+test "after a burst of 20, lines are handled at 5 a second" with scenarios {
+  with_server(() => {
+    join(["ann"])
+    since = checkpoint()
+    var heard = send("ann", "say hi\n".repeat(70))
+    expect heard.count("<ann>") == 20
+    while heard.count("<ann>") < 70 { heard.add(receive("ann")) }
+    expect 10_000 <= checkpoint().at - since.at <= 10_300
   })
 }
 

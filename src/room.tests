@@ -191,3 +191,19 @@ test "every surviving letter goes from the typed line to the same square of each
     expect read_grid(shown, 0) == written and read_grid(shown, 30).bytes == remains
   }
 }
+
+test "talk reaches all who may hear it" {
+  var world = World("okapi", "")
+  world.room.type_line("ann", "say hi")
+  for person in Person.all {
+    expect world.room.take_outbox(person.name).text.ends_with("<ann> hi\n")
+  }
+}
+
+test "a player may have 64 KiB waiting, and no more" {
+  var world = World("okapi", ""), tx = Tx.for_test()
+  size = each(65_536, 65_537)
+  _ = world.room.take_outbox("ann")
+  world.room.tell(edit tx, "ann", "x".repeat(size))
+  expect world.room.take_outbox("ann").is_last == (size > 65_536)
+}

@@ -50,7 +50,7 @@ pub fn handle_connection(edit connection: listener.Connection) {
     }
 
     if line is some(typed) and not typed.trim().is_empty() {
-      pace(edit allowance)
+      pace(edit connection, edit allowance)
       run_line(seat.name, typed)
     }
   }
@@ -79,8 +79,9 @@ fn is_name(text: Str) -> Bool {
   1 <= text.size <= max_name_size and text.bytes.all(byte => byte.is_letter() or byte.is_digit())
 }
 
-fn pace(edit allowance: Bucket) {
+fn pace(edit connection: listener.Connection, edit allowance: Bucket) {
   while allowance.try_take(line_rate, Clock.monotonic()) is :wait(delay) {
+    connection.flush()  // Output is held back while more lines are waiting to be read.
     if tasks.sleep(delay) is not :woke { return }
   }
 }

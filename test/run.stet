@@ -4,6 +4,7 @@ import exec
 import io
 import net
 import settings
+import tasks
 import unix
 
 // Reads until `wanted` has arrived that many times, and returns all that was read.
@@ -32,7 +33,15 @@ fn play_round(writer: net.Conn, snail: net.Conn, guesser: net.Conn) {
 fn main() {
   program = Env.get("PROGRAM") else panic("PROGRAM isn't set")
   port = settings.port("PORT") else panic("PORT isn't set")
-  io.save("list", "ox\n".repeat((1 << 20) / 3))
+  largest_list = "ox\n".repeat((1 << 20) / 3) + "\n"
+  io.save("too-long", largest_list + "\n")
+  refused = exec.any_program(program, ["--listen", "127.0.0.1:{port}", "--errands", "too-long"])
+  :started(doomed) = exec.start(refused, exec.Start {}) else panic("the server didn't start")
+  if tasks.limit_waits(20s, () => Exec.wait(doomed)) is not :exited(1) {
+    panic("a list of over 1 MiB wasn't refused")
+  }
+
+  io.save("list", largest_list)
   command = exec.any_program(program, [
     "--listen",
     "127.0.0.1:{port}",
