@@ -92,7 +92,6 @@ fn words_in(sentence: Str) -> List<Word> {
 
     letters = (run.strip_suffix("'S") else run).filter(byte => byte != '\'')
     text = letters.into_text() else panic("only ASCII was taken out")
-    prove text.bytes == spelling_of(run)
     if text.is_empty() or words.any(word => word.text == text) { continue }
     is_key = text.size > 1 and not little_words.has(text)
     words.push(Word { text, is_key, variants: if is_key { variants_of(text) } else { [] } })
@@ -151,6 +150,7 @@ fn variants_of(word: Str) -> List<Text> {
     }
   }
 
+  // The table gives just the regular plurals, read in either direction.
   prove every variant: Text { variants.has(variant) == is_inflection(word, variant) } by {
     endings_are_regular(word, variant)
     endings_are_regular(variant, word)

@@ -80,12 +80,7 @@ pub fn lay_out(text: Str) -> Grid {
       page.marks[index] == if index < row * width { mark_at(rows, index) } else { ' ' }
     }
 
-    prove line.size <= width
     for column, byte in line {
-      invariant every index in 0..area {
-        page.marks[index] == if index < row * width + column { mark_at(rows, index) } else { ' ' }
-      }
-
       if byte != '_' { page.marks[Square { column, row }.index()] = byte }
     }
   }
@@ -116,12 +111,9 @@ fn wrap(line: [u8]) -> List<List<u8>> {
       invariant rows + [row] == full_rows + broken(start + word[..at])
 
       proof broken_grows(start + word[..at], byte)
-      prove start + word[..at + 1] == start + word[..at] + [byte]
       if row.size == width { rows.push(replace(edit row, [])) }
       row.push(byte)
     }
-
-    prove words[..number + 1][..number] == words[..number]
   }
 
   rows + [row]
@@ -150,7 +142,6 @@ pub proof fn layout_keeps_letters(text: [u8], page: Grid) {
   parts_keep_letters(capitals)
   lines_keep_letters(capitals.parts('/'))
   squares_keep_letters(typed_rows(text), page.marks, height)
-  prove page.marks[..height * width] == page.marks[..]
 }
 
 pub spec fn letters_in(text: [u8]) -> List<u8> { text.filter(byte => byte.is_letter()) }
@@ -244,9 +235,6 @@ fn Grid.draw_row(self, row: Row) -> Text {
   line.push(u8(row + '1'))
   line.add(" | ")
   for column in 0..width {
-    invariant line.bytes
-      == [u8(row + '1')] + " | " + spaced(@marks[row * width..row * width + column])
-
     line.push(@at(Square { column, row }))
     line.push(' ')
   }

@@ -51,7 +51,6 @@ pub fn look(game: Game, name: Str, time_left: Duration) -> Text {
   prove if mail_in(view) is some(lines) {
     shown.bytes.contains("\n" + lines.join("\n") + "\n")
   } by {
-    prove shown.bytes == "\n" + title.bytes + "\n" + parts.join("\n")
     if mail_in(view) is some(lines) {
       joined_has_part("\n" + title.bytes + "\n", parts, lines.join("\n"))
     }

@@ -9,15 +9,7 @@ proof fn broken_grows(word: [u8], byte: u8) {
   claim broken(word + [byte])
     == if last.size == width { rows + [[byte]] } else { rows[..rows.size - 1] + [last + [byte]] }
 
-  if word.size > width {
-    broken_grows(word[width..], byte)
-    prove (word + [byte])[width..] == word[width..] + [byte]
-    prove (word + [byte])[..width] == word[..width]
-  } else if word.size == width {
-    prove (word + [byte])[width..] == [byte]
-    prove (word + [byte])[..width] == word
-    prove broken([byte]) == [[byte]]
-  }
+  if word.size > width { broken_grows(word[width..], byte) }
 }
 
 spec fn letters_in_all(rows: [List<u8>]) -> List<u8> { rows.flat_map(row => letters_in(row)) }
@@ -28,8 +20,6 @@ proof fn letters_join(left: [u8], right: [u8]) {
 
 proof fn all_letters_join(left: [List<u8>], right: [List<u8>]) {
   claim letters_in_all(left + right) == letters_in_all(left) + letters_in_all(right)
-
-  flat_map_join(left, right, row => letters_in(row))
 }
 
 proof fn parts_keep_letters(text: [u8]) {
@@ -37,11 +27,7 @@ proof fn parts_keep_letters(text: [u8]) {
   claim letters_in_all(text.parts('/')) == letters_in(text)
 
   end = text.find_or_end('/')
-  if end < text.size {
-    parts_keep_letters(text[end + 1..])
-    all_letters_join([text[..end]], text[end + 1..].parts('/'))
-    prove text == text[..end] + ['/'] + text[end + 1..]
-  }
+  if end < text.size { parts_keep_letters(text[end + 1..]) }
 }
 
 proof fn words_keep_letters(line: [u8]) {
@@ -49,14 +35,10 @@ proof fn words_keep_letters(line: [u8]) {
   claim letters_in_all(line.word_list()) == letters_in(line)
 
   start = line.word_start(0)
-  filter_none(line[..start], byte => byte.is_letter())
   if start < line.size {
     end = line.word_end(start + 1)
     words_keep_letters(line[end..])
-    all_letters_join([line[start..end]], line[end..].word_list())
-    prove line == line[..start] + line[start..end] + line[end..]
     letters_join(line[..start], line[start..end])
-    letters_join(line[..start] + line[start..end], line[end..])
   }
 }
 
@@ -64,11 +46,7 @@ proof fn breaking_keeps_letters(word: [u8]) {
   decreases word.size
   claim letters_in_all(broken(word)) == letters_in(word)
 
-  if word.size > width {
-    breaking_keeps_letters(word[width..])
-    all_letters_join([word[..width]], broken(word[width..]))
-    prove word == word[..width] + word[width..]
-  }
+  if word.size > width { breaking_keeps_letters(word[width..]) }
 }
 
 proof fn wrapping_keeps_letters(words: [List<u8>]) {
@@ -81,9 +59,6 @@ proof fn wrapping_keeps_letters(words: [List<u8>]) {
     rows = wrapped(words[..words.size - 1])
     (full_rows, row) = (rows[..rows.size - 1], rows[rows.size - 1])
     all_letters_join(full_rows, broken(word))
-    all_letters_join(rows, broken(word))
-    all_letters_join(full_rows, [row + [' '] + word])
-    prove letters_in_all(rows) == letters_in_all(full_rows) + letters_in(row)
     prove letters_in(row + [' '] + word) == letters_in(row) + letters_in(word)
   }
 }
@@ -97,7 +72,6 @@ proof fn lines_keep_letters(lines: [List<u8>]) {
     lines_keep_letters(earlier)
     words_keep_letters(last)
     wrapping_keeps_letters(last.word_list())
-    all_letters_join(earlier.flat_map(line => wrapped(line.word_list())), wrapped(last.word_list()))
   }
 }
 
@@ -126,7 +100,5 @@ proof fn squares_keep_letters(rows: [List<u8>], marks: [u8], count: Int) {
     (start, end) = ((count - 1) * width, count * width)
     squares_keep_letters(rows, marks, count - 1)
     row_keeps_letters(if count <= rows.size { rows[count - 1] } else { [] }, marks[start..end])
-    prove marks[..end] == marks[..start] + marks[start..end]
-    letters_join(marks[..start], marks[start..end])
   }
 }

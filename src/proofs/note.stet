@@ -11,9 +11,6 @@ proof fn avoided_word_is_absent(page: Grid, spelling: Str) {
     if appears_at(letters_in(page.marks), spelling, at) {
       start = squares_for(page.marks, at)
       end = start + squares_for(page.marks[start..], spelling.size)
-      prove page.marks[start..][..end - start] == page.marks[start..end]
-      prove letters_in(page.marks[start..end]) == spelling.bytes
-      prove start < end
       prove page.marks[start..end].filter(mark => mark.is_letter()) == spelling.bytes
     }
   }
