@@ -103,6 +103,9 @@ pub fn Round.make_guess(edit self, role: Role, text: Str) -> Verdict {
 
   claim if role is not :guesser or old @stage is not :guessing { fails Refusal.not_your_turn }
   claim @note == old @note
+  claim if role is :guesser and old @stage is :guessing {
+    succeeds == (@errand.judge(text) is not none)
+  }
 
   if role is not :guesser or @stage is not :guessing { fail Refusal.not_your_turn }
   verdict = @errand.judge(text) else fail Refusal.guess_size(@errand.key_word_count())
