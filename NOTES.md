@@ -1,6 +1,8 @@
 # Notes
 
 ## Open questions
+- **Should a newcomer's name be kept from guessers during a round?** It isn't, so a writer could
+  cheat by joining again as "feedthecat". Hiding it wouldn't stop one person from holding two seats.
 - **Are an errand's little words, such as "a" and "the", forbidden?** Yes, but only as whole words,
   split or not. Otherwise "bake a cake" would ban the letter A. Every other word is refused even
   inside a longer one.
@@ -12,9 +14,11 @@
    punctuation or the end of a row.
 2. Snails eat only along connected trails, and never more than their appetite.
 3. Every surviving letter is delivered in exactly its original position, and no eaten one is.
-4. Guessers see neither the errand nor the original note until the round is over.
+4. Guessers and onlookers see neither the errand nor the original note until the round is over, and
+   no refusal gives them a hint.
 5. Only the writer writes, only snails crawl, and only the writer's teammates guess, once.
-6. Points go to the team that guessed, and both teams get the same number of turns.
+6. A guess earns just its verdict's points, for the team that guessed, and both teams get the same
+   number of turns.
 
 ## Other rules
 - Little words are single letters and those listed in src/errand.stet. The rest are key words.

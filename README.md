@@ -51,26 +51,47 @@ The other commands are `say TEXT`, `look`, `who`, `switch`, `help` and `quit`.
 
 ## What's proved, and what's tested
 
-Proved, for every input:
-- A laid-out note is refused exactly when some run of its squares, with all but the letters left
-  out, spells one of the errand's words or its plural or singular. The exception is a little word
-  inside a longer one. Laying the text out, and finding those words and plurals, are only tested.
-- A trail is accepted exactly when a snail is still hungry, the trail has at least one square and
-  fits its appetite, and each square shares a side with the one before.
-- In the delivered grid, each square on a trail is slime, and every other holds just what was
-  written there. A drawn row has each letter in its own column. Joining the rows is only tested.
-- Until a round is over, a guesser's view of it holds only the remains and a count. During a round,
-  only a guesser's talk has guessers in its audience. Wording these and sending them to the right
-  connections are only tested.
-- Only the writer's role can write, a snail's crawl and a guesser's guess, each in its turn, and a
-  guess ends the round. The teams alternate. No move but a guess scores, and never for the snails.
+Proved, for every input, of each call that doesn't panic:
+- **Forbidden words.** An errand's list has each word of its text, and no other. A laid-out note is
+  refused exactly when some run of its squares, with all but the letters left out, spells one of
+  those words, or a key word's regular plural or singular. The exception is a little word inside a
+  longer one. So the letters of an accepted note, run together as they were typed, hold no key word.
+  The lists of little words and of false singulars, such as ROS for ROSES, are taken as given.
+- **Trails.** A round has the game's number of snails and their appetite. In the snails' turn, a
+  trail is accepted exactly when a snail is still hungry, the trail has at least one square and fits
+  its appetite, and each square shares a side with the one before.
+- **Positions.** Each character of a note lands on the square that wrapping gives it, and a posted
+  note never changes. In the delivery and the reveal, each square on a trail is slime, and every
+  other holds just what was written there. A player's screen has those grids as whole lines, with
+  each mark under its column's letter, and the reveal has the original beside the remains. A screen
+  that's shown is queued whole for that player alone, unless they've quit or are too far behind.
+- **Secrets.** While a round lasts, a guesser's or an onlooker's screen, the list of teams and the
+  refusal of any of their moves are the same whatever the errand and the note are, apart from the
+  remains and the number of key words once the mail arrives. Talk has an audience of just the
+  speaker's role, and the writer's is refused.
+- **Turns.** Only the writer can write, a snail crawl and a guesser guess, each in their turn, and a
+  guess ends the round. The writer and the guessers are on one team, and the snails on the other.
+  The teams alternate, and a game is over just when each has finished the game's number of turns.
+- **Points.** A guess earns its team 3 points if it has all of the errand's key words, 1 if it has
+  some, and otherwise none. Nothing else changes the score, until a new game or an empty room
+  clears it.
 
-Only tested: judging a guess and its points, the length of a game, reading commands and the list,
-the clock, joining and leaving, players who act at once, and the limits. A panic in a command ends
-only that player's connection.
+The proofs start at a command that has been read, and stop at a player's queue of output. Only
+tested:
+- Reading a line into a command, reading the host's options and list, and dealing the errands.
+- That a screen is shown whenever it changes, that talk goes to its audience, and that each queue
+  reaches its connection.
+- That no other line gives a secret away. Random play in two rooms with different secrets compares
+  all that guessers and onlookers are sent.
+- The words around the grids, the writers' order, the clock, picking a newcomer's team, moving on
+  when players leave, players who act at once, and the limits.
+
+Overflow and indexes are checked at run time. A panic in a command ends only that player's
+connection.
 
 ## The code
 
 In src/, `grid`, `errand`, `deck`, `note` and `snails` each hold one part of the rules. `round` and
 `game` put them in order. `command` reads what players type, `screen` words what they see, `room`
-decides who is told what, and `talk` handles one connection. test/run.stet plays on the built server.
+decides who is told what, and `talk` handles one connection. `secrecy` proves that secrets are
+kept, and src/proofs/ has the other modules' lemmas. test/run.stet plays on the built server.
