@@ -116,7 +116,12 @@ pub fn Game.is_over(self) -> Bool {
   @round_number / 2 == @rules.turns and @turn() is none
 }
 
-pub fn Game.view(self, name: Str) -> View? { @round?.view(@player(name).role) }
+pub fn Game.view(self, name: Str) -> View? {
+  // The screen's claims start from this view, so it has to be the round's own.
+  claim result == @round?.view(@player(name).role)
+
+  @round?.view(@player(name).role)
+}
 
 // The secrets are the round's, and the errands that are still to be dealt.
 pub spec fn Game.differs_only_in_secrets(self, other: Game) -> Bool {
