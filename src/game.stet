@@ -2,7 +2,7 @@
 import ./deck { Deck }
 import ./errand { Verdict }
 import ./grid { Square }
-import ./round { Role, Round, View }
+import ./round { Role, Round, View, are_remains }
 import ./snails { Snails }
 
 pub const min_team_size = 2  // A writer and a guesser.
@@ -117,8 +117,18 @@ pub fn Game.is_over(self) -> Bool {
 }
 
 pub fn Game.view(self, name: Str) -> View? {
-  // The screen's claims start from this view, so it has to be the round's own.
-  claim result == @round?.view(@player(name).role)
+  // The screen's claims start from this view, so its grids have to be this round's.
+  claim if result is some(:delivered(remains, _) | :nibbling(_, remains, _)) {
+    @round is some(current)
+      and current.page() is some(page)
+      and are_remains(remains, page, current.trails())
+  }
+
+  claim if result is some(:revealed(_, some(mail), _)) {
+    @round is some(current)
+      and current.page() == mail.original
+      and are_remains(mail.remains, mail.original, current.trails())
+  }
 
   @round?.view(@player(name).role)
 }
@@ -263,6 +273,10 @@ pub fn Game.play(edit self, name: Str, move: Move) {
   }
 
   @skip_empty_turns()
+
+  // These steps keep the proof of a guess's points quick.
+  prove identical(@players, old @players) and @player(name) == (old self).player(name)
+  prove if move is :guess(_) { @player(name).team == villagers }
 }
 
 spec fn points_for(verdict: Verdict) -> Int {

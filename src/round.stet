@@ -196,7 +196,7 @@ pub fn Round.view(self, role: Role) -> View {
   }
 }
 
-spec fn are_remains(remains: Grid, page: Grid, trails: [List<Square>]) -> Bool {
+pub spec fn are_remains(remains: Grid, page: Grid, trails: [List<Square>]) -> Bool {
   every square: Square {
     remains.at(square) == if is_crossed(trails, square) { slime } else { page.at(square) }
   }
