@@ -75,3 +75,10 @@ test "nobody acts out of turn" {
     expect round.make_guess(role, "cat") fails :not_your_turn
   }
 }
+
+test "a guess with a phone's punctuation doesn't use up the team's try on fewer points" {
+  var round = round_at(:guessing)
+  text = each("“feed the cat”", "feed the cat’s", "feed the cat…", "feed\u{a0}cat")
+  verdict = round.make_guess(:guesser, text) catch _ { round.make_guess(:guesser, "feed the cat") }
+  expect verdict == :right
+}
