@@ -113,11 +113,9 @@ pub spec fn are_words_of(sentence: [u8], words: [Word]) -> Bool {
     }
 }
 
-// The runs of letters and apostrophes, in capitals. Only a guess can have more than ASCII.
+// The runs of letters and apostrophes, in capitals. Nothing else is ever part of a word.
 pub spec fn runs_in(sentence: [u8]) -> List<List<u8>> {
-  sentence
-    .map(byte => byte.upper_ascii())
-    .split_where(byte => byte < 128 and byte is not 'A'..='Z' | '\'')
+  sentence.map(byte => byte.upper_ascii()).split_where(byte => byte is not 'A'..='Z' | '\'')
 }
 
 pub spec fn spelling_of(run: [u8]) -> List<u8> {
