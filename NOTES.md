@@ -29,7 +29,8 @@
 - A note is 4 rows of 10 squares, in ASCII capitals, wrapped at spaces. It can't contain `~`.
 - Snails eat punctuation too, and slime blank squares. Trails may cross or double back, and a square
   counts against appetite each time. The snails belong to the team, whatever its size.
-- A guess with no key word, or with more than the errand has, is refused and isn't used up.
+- A guess is refused, and isn't used up, if it has no key word, more than the errand has, or a
+  character outside ASCII, such as a curly quote.
 - During a round, talk reaches only those with the same role, the writer can't talk, and nobody can
   switch teams. Someone who joins or reconnects only watches until the next round.
 - When time runs out, or all who could act have left, the round moves on: a draft is posted, and the

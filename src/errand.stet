@@ -71,6 +71,7 @@ pub fn parse(text: Str) -> Errand {
 
 // Returns each word once. "Vicar's" counts as VICAR.
 fn words_in(sentence: Str) -> List<Word> {
+  proved require sentence.is_ascii()
   claim are_words_of(sentence, result)
 
   var words = List<Word>()
@@ -194,6 +195,7 @@ pub table Verdict | points: Int {
 // Returns none if the guess has no key word, or more than the errand has, since a long list of
 // words would be sure to hit some.
 pub fn Errand.judge(self, guess: Str) -> Verdict? {
+  proved require guess.is_ascii()
   claim (result is none)
     == not 1 <= words_in(guess).count(word => word.is_key) <= @words.count(word => word.is_key)
   claim if result is some(verdict) { @deserves(guess, verdict) }

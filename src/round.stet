@@ -32,7 +32,7 @@ pub type Round {
       and (old @stage is :guessing or @guess == old @guess)
   }
 
-pub type Refusal = not_your_turn | no_note | no_guess | guess_size(key_words: Int)
+pub type Refusal = not_your_turn | no_note | no_guess | guess_character | guess_size(key_words: Int)
 
 pub Refusal is Shown {
   fn text(self) -> Text {
@@ -40,6 +40,7 @@ pub Refusal is Shown {
       :not_your_turn => "It isn't your turn to do that. Type: look"
       :no_note => "Write something first."
       :no_guess => "Make a guess first."
+      :guess_character => "A guess may have A to Z, digits and plain punctuation, such as ' and \"."
       :guess_size(key_words) =>
         "Guess at least one word and at most {key_words}, not counting little ones such as \"the\"."
     }
@@ -104,10 +105,11 @@ pub fn Round.make_guess(edit self, role: Role, text: Str) -> Verdict {
   claim if role is not :guesser or old @stage is not :guessing { fails Refusal.not_your_turn }
   claim @note == old @note
   claim if role is :guesser and old @stage is :guessing {
-    succeeds == (@errand.judge(text) is not none)
+    succeeds == (text.is_ascii() and @errand.judge(text) is not none)
   }
 
   if role is not :guesser or @stage is not :guessing { fail Refusal.not_your_turn }
+  if not text.is_ascii() { fail Refusal.guess_character }
   verdict = @errand.judge(text) else fail Refusal.guess_size(@errand.key_word_count())
   @end_turn()
   @guess = Guess { text, verdict }

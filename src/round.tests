@@ -79,6 +79,6 @@ test "nobody acts out of turn" {
 test "a guess with a phone's punctuation doesn't use up the team's try on fewer points" {
   var round = round_at(:guessing)
   text = each("“feed the cat”", "feed the cat’s", "feed the cat…", "feed\u{a0}cat")
-  verdict = round.make_guess(:guesser, text) catch _ { round.make_guess(:guesser, "feed the cat") }
-  expect verdict == :right
+  expect round.make_guess(:guesser, text) fails :guess_character
+  expect round.make_guess(:guesser, "feed the cat") == :right
 }
