@@ -372,3 +372,16 @@ test "a flood is slowed down, and a player who stops reading is dropped" with sc
     expect heard.contains("* deaf left.")
   })
 }
+
+test "a player called 20s doesn't set off the clock's warning by leaving" with scenarios {
+  with_server(() => {
+    join(four)
+    _ = send("ann", "start")
+    join(["20s"])
+    _ = receive("ann")
+    wait(101s)
+    warning = receive("ann")
+    close("20s")
+    expect receive("ann") != warning
+  })
+}
