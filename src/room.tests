@@ -207,3 +207,41 @@ test "a player may have 64 KiB waiting, and no more" {
   world.room.tell(edit tx, "ann", "x".repeat(size))
   expect world.room.take_outbox("ann").is_last == (size > 65_536)
 }
+
+const not_in_names = ascii_set_where(c => not c.is_letter() and not c.is_digit())
+
+// What ann is sent as a round runs out of time and the others leave.
+fn lines_about_no_stranger() -> Text {
+  var world = World("okapi", ""), tx = Tx.for_test()
+  world.room.type_line("ann", "start")
+  world.room.time_left = 1m
+  while world.room.game.turn() is not none { world.room.tick(edit tx) }
+  for name in ["bob", "cy", "di", "eve"] { world.room.leave(edit tx, name) }
+  world.room.type_line("ann", "who")
+  world.room.take_outbox("ann").text
+}
+
+// What ann is sent about a stranger who joins the empty team, switches and leaves.
+fn lines_about(stranger: Str) -> Text {
+  var world = World("okapi", ""), tx = Tx.for_test()
+  for name in ["bob", "di"] { world.room.leave(edit tx, name) }
+  _ = world.room.take_outbox("ann")
+  _ = world.room.join(edit tx, stranger)
+  world.room.type_line("ann", "who")
+  world.room.type_line(stranger, "switch")
+  world.room.leave(edit tx, stranger)
+  world.room.take_outbox("ann").text
+}
+
+test "no word that the server uses makes a name that can pass for one of its messages" {
+  (ordinary, about_zed) = (lines_about_no_stranger(), lines_about("zed"))
+  var forged = Set<Text>()
+  for name in ordinary.lower_ascii().split_in(not_in_names) {
+    if name.is_empty() or Person.from_name(name) is not none { continue }
+    for line in lines_about(name).lines() {
+      if ordinary.lines().has(line) and not about_zed.lines().has(line) { forged.add(line) }
+    }
+  }
+
+  expect forged.keys() == []
+}
