@@ -315,8 +315,10 @@ test "when time is up, a round moves on with what has been done" with scenarios 
     _ = send("ann", "start")
     skip_output(four)
     wait(115s)
-    expect send("ann", "write puss").starts_with("* 20s left.\n")  // A draft doesn't buy more time.
-    expect receive("bob") == "* 20s left.\n"
+
+    // A draft doesn't buy more time.
+    expect send("ann", "write puss").starts_with("* Only 20s to go.\n")
+    expect receive("bob") == "* Only 20s to go.\n"
     wait(6s)
     expect receive("bob").contains("1 | P U S S ")
 

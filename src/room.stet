@@ -87,7 +87,9 @@ fn Room.tick(edit self, edit tx: Tx) {
   } else {
     had_plenty = @time_left > warning_time
     @time_left -= min(@time_left, 1s)
-    if had_plenty and @time_left <= warning_time { @tell_everyone(edit tx, "* {@time_left} left.") }
+    if had_plenty and @time_left <= warning_time {
+      @tell_everyone(edit tx, "* Only {@time_left} to go.")
+    }
   }
 }
 

@@ -29,7 +29,7 @@ pub fn teams(game: Game) -> Text {
   Team.all
     .map(team => {
       names = game.players.filter(player => player.team == team).map(player => player.name)
-      members = if names.is_empty() { "nobody" } else { names.sorted().join(", ") }
+      members = if names.is_empty() { "(nobody)" } else { names.sorted().join(", ") }
       "{team.title} ({game.score(team).with_noun("point", "points")}): {members}"
     })
     .join("\n")
