@@ -387,3 +387,15 @@ test "a player called 20s doesn't set off the clock's warning by leaving" with s
     expect receive("ann") != warning
   })
 }
+
+test "a writer can't tell the guessers the errand by coming back under a new name" with scenarios {
+  with_server(() => {
+    join(four)
+    post_first_note()
+    close("ann")
+    _ = send("feedthecat", "feedthecat")
+    _ = send("feedthecat", "quit")
+    _ = send("feedcat", "feedcat")
+    expect not (receive("cy") + send("cy", "who")).contains("feed")
+  })
+}
