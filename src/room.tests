@@ -136,6 +136,32 @@ test "no one action, by any role in any turn, tells a guesser or an onlooker a s
   expect_same_lines_in_two_worlds(turns + eve_comes_back + [(each(Person.all), each(Action.all))])
 }
 
+// Whoever arrives during a round may have just left it, knowing the errand.
+test "guessers are sent the same lines, whatever a newcomer to the round is called or does" (
+  steps: List<(Person?, Action)>,
+) {
+  var visited = World("okapi", "zebra"), quiet = World("okapi", "zebra")
+  for _ in 0..=Sim.below(3) {
+    visited.take_turn()
+    quiet.take_turn()
+  }
+
+  for (person, action) in [(none, Action.look)] + steps + [(some(Person.cy), Action.who)] {
+    if person is some(player) {
+      visited.act(player.name, action)
+      quiet.act(player.name, action)
+    } else if action is not :tick | :take_turn {
+      visited.act("feedokapi", action)
+    }
+
+    if quiet.room.game.turn() is none { return }
+    for player in copy quiet.room.game.players {
+      if player.role is not :guesser { continue }
+      expect visited.room.take_outbox(player.name) == quiet.room.take_outbox(player.name)
+    }
+  }
+}
+
 // Types a line as a player would.
 fn Room.type_line(edit self, name: Str, line: Str) {
   var tx = Tx.for_test()
