@@ -1,8 +1,8 @@
 # Notes
 
 ## Open questions
-- **Should a newcomer's name be kept from guessers during a round?** It isn't, so a writer could
-  cheat by joining again as "feedthecat". Hiding it wouldn't stop one person from holding two seats.
+- **Should one person be stopped from holding several seats?** They aren't, since there are no
+  passwords and friends may share an address. So a snail could also be seated as a guesser.
 - **Are an errand's little words, such as "a" and "the", forbidden?** Yes, but only as whole words,
   split or not. Otherwise "bake a cake" would ban the letter A. Every other word is refused even
   inside a longer one.
@@ -15,7 +15,7 @@
 2. Snails eat only along connected trails, and never more than their appetite.
 3. Every surviving letter is delivered in exactly its original position, and no eaten one is.
 4. Guessers and onlookers see neither the errand nor the original note until the round is over, and
-   no refusal gives them a hint.
+   no refusal gives them a hint. Nothing that a newcomer to the round types reaches a guesser.
 5. Only the writer writes, only snails crawl, and only the writer's teammates guess, once.
 6. A guess earns just its verdict's points, for the team that guessed, and both teams get the same
    number of turns.
@@ -32,7 +32,8 @@
 - A guess is refused, and isn't used up, if it has no key word, more than the errand has, or a
   character outside ASCII, such as a curly quote.
 - During a round, talk reaches only those with the same role, the writer can't talk, and nobody can
-  switch teams. Someone who joins or reconnects only watches until the next round.
+  switch teams. Someone who joins or reconnects only watches until the next round, and the
+  guessers aren't told of them until the reveal.
 - When time runs out, or all who could act have left, the round moves on: a draft is posted, and the
   remains are delivered. A round with no note or no guess scores nothing, and still counts.
 - Newcomers join the smaller team, and a team's writers take turns. A game can end in a draw, and

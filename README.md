@@ -82,7 +82,7 @@ tested:
 - That a screen is shown whenever it changes, that talk goes to its audience, and that each queue
   reaches its connection.
 - That no other line gives a secret away. Random play in two rooms with different secrets compares
-  all that guessers and onlookers are sent.
+  all that guessers and onlookers are sent, and with and without a newcomer, all that guessers are.
 - The one-line helpers that the claims share with the code, such as `Game.turn` and `Game.score`.
 - The words around the grids, the writers' order, the clock, picking a newcomer's team, moving on
   when players leave, players who act at once, and the limits.

@@ -168,6 +168,11 @@ pub fn Game.audience(self, name: Str) -> List<Player> {
   @players.filter(player => player.role == role)
 }
 
+// A newcomer to a round may have just left it, and could tell the errand by their choice of name.
+pub fn Player.is_hidden(self, from: Role, turn: Role?) -> Bool {
+  turn is not none and @role is :onlooker and from is :guesser
+}
+
 // A newcomer only watches the round that's under way, since they may have just left it as a snail.
 pub fn Game.join(edit self, name: Str) {
   claim @players.last() is some(player) and player.name == name and player.role is :onlooker

@@ -397,5 +397,11 @@ test "a writer can't tell the guessers the errand by coming back under a new nam
     _ = send("feedthecat", "quit")
     _ = send("feedcat", "feedcat")
     expect not (receive("cy") + send("cy", "who")).contains("feed")
+
+    // The others are told at once, and the guessers find out with the reveal.
+    expect receive("bob").ends_with("* feedthecat left.\n* feedcat joined Lettuce.\n")
+    expect send("bob", "who").contains("cy, feedcat\n")
+    _ = send("bob", "done")
+    expect send("cy", "guess pet").contains("Lettuce (0 points): cy, feedcat\n")
   })
 }

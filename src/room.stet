@@ -26,14 +26,14 @@ pub fn Room.join(edit self, edit tx: Tx, name: Str) -> Bool {
   if @outboxes.has(name) { return false }
   @outboxes.put(name, Outbox {})
   @game.join(name)
-  @tell_everyone(edit tx, "* {name} joined {@game.player(name).team.title}.")
+  @announce(edit tx, name, "joined {@game.player(name).team.title}")
   @show(edit tx, name)
   true
 }
 
 pub fn Room.leave(edit self, edit tx: Tx, name: Str) {
+  @announce(edit tx, name, "left")
   @outboxes.remove(name)
-  @tell_everyone(edit tx, "* {name} left.")
   @change_game(edit tx, game => game.leave(name))
 }
 
@@ -49,10 +49,10 @@ pub fn Room.run(edit self, edit tx: Tx, name: Str, typed: Command) {
       if @game.view(name) == before { @show(edit tx, name) }
     }
     :look => @show(edit tx, name)
-    :who => @tell(edit tx, name, screen.teams(@game))
+    :who => @tell(edit tx, name, screen.teams(@game, @game.player(name).role))
     :switch => {
       @game.switch_team(name)
-      @tell_everyone(edit tx, "* {name} switched to {@game.player(name).team.title}.")
+      @announce(edit tx, name, "switched to {@game.player(name).team.title}")
     }
     :say(text) => @say(edit tx, name, text)
     :help => @tell(edit tx, name, screen.help)
@@ -66,6 +66,13 @@ pub fn Room.run(edit self, edit tx: Tx, name: Str, typed: Command) {
 fn Room.say(edit self, edit tx: Tx, name: Str, text: Str) {
   to = if @game.turn() is none { "" } else { " to the {@game.player(name).role.name}s" }
   for listener in @game.audience(name) { @tell(edit tx, listener.name, "<{name}{to}> {text}") }
+}
+
+fn Room.announce(edit self, edit tx: Tx, name: Str, deed: Str) {
+  player = @game.player(name)
+  for listener in @game.players.filter(other => not player.is_hidden(other.role, @game.turn())) {
+    @tell(edit tx, listener.name, "* {name} {deed}.")
+  }
 }
 
 // Counts down each turn, so that an absent player can't hold up the game.

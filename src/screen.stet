@@ -25,10 +25,12 @@ pub const help = """
 
 const lobby = "When each team has {min_team_size} players, type: start   (or: help, who, switch)"
 
-pub fn teams(game: Game) -> Text {
+pub fn teams(game: Game, role: Role) -> Text {
+  turn = game.turn()
+  known = game.players.filter(player => not player.is_hidden(role, turn))
   Team.all
     .map(team => {
-      names = game.players.filter(player => player.team == team).map(player => player.name)
+      names = known.filter(player => player.team == team).map(player => player.name)
       members = if names.is_empty() { "(nobody)" } else { names.sorted().join(", ") }
       "{team.title} ({game.score(team).with_noun("point", "points")}): {members}"
     })
@@ -117,7 +119,8 @@ fn describe(view: View, game: Game, role: Role) -> List<Text> {
         "Waiting for a guess from {names_of(:guesser, game)}."
       },
     ]
-    :revealed(errand, mail, guess) => outcome(errand, mail, guess) + [teams(game), what_next(game)]
+    :revealed(errand, mail, guess) =>
+      outcome(errand, mail, guess) + [teams(game, role), what_next(game)]
   }
 }
 
