@@ -405,3 +405,18 @@ test "a writer can't tell the guessers the errand by coming back under a new nam
     expect send("cy", "guess pet").contains("Lettuce (0 points): cy, feedcat\n")
   })
 }
+
+test "a player who is being slowed down isn't dropped for what others say meanwhile"
+    with scenarios {
+  with_server(() => {
+    talkers = List.filled_by(7, number => "talker{number}")
+    join(["ann"] + talkers.map(name => name[..]))
+    _ = send("ann", "who\n".repeat(21))
+
+    var heard = ""
+    burst = "say {"x".repeat(500)}\n".repeat(20)
+    _ = tasks.map(talkers, name => send(name, burst))
+    for _ in 0..3 { heard.add(receive("ann")) }
+    expect heard.count("<talker") == 140 and not heard.contains("too far behind")
+  })
+}
