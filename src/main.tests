@@ -420,3 +420,22 @@ test "a player who is being slowed down isn't dropped for what others say meanwh
     expect heard.count("<talker") == 140 and not heard.contains("too far behind")
   })
 }
+
+table Input   | typed: Text {
+  line        | "who\n"
+  many_lines  | "who\n".repeat(30)
+  blank_lines | "\n".repeat(30)
+  part_line   | "wh"
+  long_line   | "x".repeat(600) + "\n"
+  long_part   | "x".repeat(600)
+}
+
+test "whatever a player has sent, what's said to them goes out at once" with scenarios {
+  inputs = [each(Input.all), each(Input.all)]
+  with_server(() => {
+    join(["ann", "bob"])
+    for input in inputs { _ = write_bytes("ann", input.typed, 10ms) }
+    (_, heard) = tasks.all(() => send("bob", "say hi"), () => write_bytes("ann", "", 10ms))
+    expect heard.bytes().contains("<bob> hi\n")
+  })
+}
