@@ -32,28 +32,48 @@ pub fn handle_connection(edit connection: listener.Connection) {
   connection.send("_@/  SNAILS ATE THE MAIL  \\@_\n")
   seat = take_seat(edit connection)
   connection.idle_timeout = forever  // A player may only watch. TCP keepalive drops a dead one.
-  var allowance = Bucket.full(line_rate, Clock.monotonic())
+  var allowance = Bucket.full(line_rate, Clock.monotonic()), is_too_long = false
   loop {
     outbox = shared_state.change(Shared, (state, _) => state.take_outbox(seat.name))
     connection.send(outbox.text)
     if outbox.is_last { return }
 
+    // Each wait has to end when there's output, or a player who reads it all could fall behind.
     connection.mark_idle()
-    line = connection.read_line_or(
-      max_line_size,
-      room.output_for(seat.name),
-      () => shared_state.read(Shared, state => state.has_output(seat.name)),
-    ) catch :too_long {
-      connection.skip_line()
-      refuse(seat.name, "That line is too long.")
+    output = room.output_for(seat.name)
+    if delay_for(allowance) is some(delay) {
+      connection.flush()  // Output is held back while more lines are waiting to be read.
+      _ = connection.wait_for(output, delay, () => has_output(seat.name))
       continue
     }
 
-    if line is some(typed) and not typed.trim().is_empty() {
-      pace(edit connection, edit allowance)
+    line = connection.read_line_or(
+      max_line_size,
+      output,
+      () => has_output(seat.name),
+    ) catch :too_long {
+      connection.skip(max_line_size)
+      is_too_long = true
+      continue
+    }
+
+    typed = line else continue
+    if replace(edit is_too_long, false) {
+      refuse(seat.name, "That line is too long.")
+    } else if not typed.trim().is_empty() {
+      _ = allowance.try_take(line_rate, Clock.monotonic())
       run_line(seat.name, typed)
     }
   }
+}
+
+fn has_output(name: Str) -> Bool { shared_state.read(Shared, state => state.has_output(name)) }
+
+// How long it is until another line may be read, or none if it may be now.
+fn delay_for(allowance: Bucket) -> Duration? {
+  now = Clock.monotonic()
+  if allowance.remaining(line_rate, now) > 0 { return none }
+  allowance.time_until_refill(line_rate, now)
 }
 
 fn take_seat(edit connection: listener.Connection) -> Seat {
@@ -77,13 +97,6 @@ fn take_seat(edit connection: listener.Connection) -> Seat {
 // Everyone sees the name, so it mustn't be able to pass for a message.
 fn is_name(text: Str) -> Bool {
   1 <= text.size <= max_name_size and text.bytes.all(byte => byte.is_letter() or byte.is_digit())
-}
-
-fn pace(edit connection: listener.Connection, edit allowance: Bucket) {
-  while allowance.try_take(line_rate, Clock.monotonic()) is :wait(delay) {
-    connection.flush()  // Output is held back while more lines are waiting to be read.
-    if tasks.sleep(delay) is not :woke { return }
-  }
 }
 
 fn run_line(name: Str, line: [u8]) {
