@@ -1,6 +1,6 @@
 // These tests run the real main on a simulated network and clock.
 import tasks
-import server/scenarios { checkpoint, close, send_sigterm, wait, write_bytes }
+import server/scenarios { checkpoint, close, send_sigterm, wait, write_bytes, write_bytes_until }
 
 // Ann and cy join Lettuce, and bob and di join Radish.
 const four: [Str] = ["ann", "bob", "cy", "di"]
@@ -437,5 +437,23 @@ test "whatever a player has sent, what's said to them goes out at once" with sce
     for input in inputs { _ = write_bytes("ann", input.typed, 10ms) }
     (_, heard) = tasks.all(() => send("bob", "say hi"), () => write_bytes("ann", "", 10ms))
     expect heard.bytes().contains("<bob> hi\n")
+  })
+}
+
+// Types the lines on a new connection, quits, and returns all that the server sent there.
+fn visit(client: Str, lines: Str) -> Text {
+  write_bytes_until(client, "{lines}quit\n", 1m, reply => reply.is_closed()).bytes().utf8_lossy()
+}
+
+test "reconnecting doesn't get a flooder a new burst" with scenarios {
+  with_server(() => {
+    join(["ann"])
+    since = checkpoint()
+    for number in 0..10 {
+      _ = visit("pest{number}", "pest{number}\n{"say hi\n".repeat(19)}")
+    }
+
+    said = receive("ann").count("> hi")
+    expect said == 190 and said <= 20 + (checkpoint().at - since.at) / 200
   })
 }
