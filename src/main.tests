@@ -457,3 +457,15 @@ test "reconnecting doesn't get a flooder a new burst" with scenarios {
     expect said == 190 and said <= 20 + (checkpoint().at - since.at) / 200
   })
 }
+
+test "a connection gets 5 lines for each second of its life, whatever they are" with scenarios {
+  bad_names = "{each("", "ann", "?")}\n".repeat(each(0, 10))
+  lines = "{each("", "who", "?", "x".repeat(513))}\n".repeat(each(0, 10))
+  with_server(() => {
+    join(["ann"])
+    typed = "{bad_names}pest\n{lines}"
+    since = checkpoint()
+    expect visit("pest", typed).ends_with("Goodbye.\n")
+    expect checkpoint().at - since.at >= 200 * typed.count("\n")
+  })
+}
