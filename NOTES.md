@@ -42,5 +42,6 @@
   most 200 ASCII characters, with a key word and no digits. A bad list stops the server at its start.
 - A name is 1 to 16 letters or digits, shown in lower case. A minute's silence before giving one
   closes the connection.
-- A line is at most 512 bytes. After a burst of 20, a player's lines are handled at 5 a second. A
-  player with over 64 KiB of output waiting is disconnected.
+- A line is at most 512 bytes. A connection earns 5 lines a second from when it opens, and can save
+  up 20. Any more wait their turn. Names and blank lines count, as does each 512 bytes of a long one.
+- A player with over 64 KiB of output waiting is disconnected.

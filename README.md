@@ -94,5 +94,6 @@ connection.
 
 In src/, `grid`, `errand`, `deck`, `note` and `snails` each hold one part of the rules. `round` and
 `game` put them in order. `command` reads what players type, `screen` words what they see, `room`
-decides who is told what, and `talk` handles one connection. `secrecy` proves that secrets are
-kept, and src/proofs/ has the other modules' lemmas. test/run.stet plays on the built server.
+decides who is told what, `talk` handles one connection, and `pace` limits its speed. `secrecy`
+proves that secrets are kept, and src/proofs/ has the other modules' lemmas. test/run.stet plays on
+the built server.

@@ -23,7 +23,14 @@ fn skip_output(players: [Str]) {
   for player in players { _ = receive(player) }
 }
 
+// Opens the connections, and waits until each has saved up a whole burst of lines.
+fn connect(clients: [Str]) {
+  skip_output(clients)
+  wait(4s)
+}
+
 fn join(players: [Str]) {
+  connect(players)
   for player in players { _ = send(player, player) }
   skip_output(players)
 }
@@ -44,6 +51,7 @@ test "players join, talk and leave" with scenarios {
 test "a name has to be plain and free, and a dropped connection frees it" with scenarios {
   with_server(() => {
     join(["ann"])
+    connect(["other"])
     expect send("other", "<ann> hi").contains("! A name is 1 to 16")
     expect send("other", "ANN") == "! That name is taken.\nWhat's your name?\n"
     close("ann")
@@ -54,6 +62,7 @@ test "a name has to be plain and free, and a dropped connection frees it" with s
 
 test "of those who ask for a name at once, one gets it" with scenarios {
   with_server(() => {
+    connect(["client-0", "client-1", "client-2"])
     replies = simulate(only: [], () => tasks.map_index(3, i => send("client-{i}", "ann")))
     expect replies.count(reply => reply.contains("* ann joined")) == 1
     expect replies.count(reply => reply.contains("! That name is taken.")) == 2
@@ -71,6 +80,7 @@ test "a typo or a long line doesn't cost a player their seat" with scenarios {
 
 test "a name has 1 to 16 characters, and a line at most 512 bytes" with scenarios {
   with_server(() => {
+    connect(["ann"])
     for name in ["", "x".repeat(17)] { expect send("ann", name).contains("! A name is 1 to 16") }
     expect send("ann", "x".repeat(16)).contains("* {"x".repeat(16)} joined")
     expect send("ann", "say {"a".repeat(508)}").ends_with("> {"a".repeat(508)}\n")
@@ -107,6 +117,7 @@ test "newcomers join the smaller team, and may switch" with scenarios {
     join(four)
     expect send("di", "switch") == "* di switched to Lettuce.\n"
     expect send("di", "who") == "Lettuce (0 points): ann, cy, di\nRadish (0 points): bob\n"
+    connect(["eve"])
     expect send("eve", "eve").contains("* eve joined Radish.")
   })
 }
@@ -280,6 +291,7 @@ test "during a round, nobody can tell a guesser the errand" with scenarios {
   with_server(() => {
     join(four + ["eve"])
     post_first_note()
+    connect(["flo"])
     expect send("flo", "flo").contains("You'll play from the next round.")
     skip_output(four + ["eve"])
 
@@ -393,9 +405,9 @@ test "a writer can't tell the guessers the errand by coming back under a new nam
     join(four)
     post_first_note()
     close("ann")
-    _ = send("feedthecat", "feedthecat")
+    join(["feedthecat"])
     _ = send("feedthecat", "quit")
-    _ = send("feedcat", "feedcat")
+    join(["feedcat"])
     expect not (receive("cy") + send("cy", "who")).contains("feed")
 
     // The others are told at once, and the guessers find out with the reveal.

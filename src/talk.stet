@@ -1,17 +1,14 @@
 // Handles one connection: asks for a name, and then passes lines to and from the room.
 import net
-import rate_limit { Bucket, BucketLimit }
 import shared_state
 import tasks
 import server/listener
 import ./command
+import ./pace { Pace }
 import ./room { Shared }
 
 const max_line_size = 512
 const max_name_size = 16
-
-// Without this, one player's flood of talk could overflow the outbox of another on a slow link.
-const line_rate = BucketLimit { n: 5, per: 1s, burst: 20 }
 
 pub const options: listener.Options = listener.Options {
   max_connections: 100,
@@ -30,9 +27,10 @@ fn leave(name: Str) {
 
 pub fn handle_connection(edit connection: listener.Connection) {
   connection.send("_@/  SNAILS ATE THE MAIL  \\@_\n")
-  seat = take_seat(edit connection)
+  var pace = Pace(), is_too_long = false
+  seat = take_seat(edit connection, edit pace)
   connection.idle_timeout = forever  // A player may only watch. TCP keepalive drops a dead one.
-  var allowance = Bucket.full(line_rate, Clock.monotonic()), is_too_long = false
+  output = room.output_for(seat.name)
   loop {
     outbox = shared_state.change(Shared, (state, _) => state.take_outbox(seat.name))
     connection.send(outbox.text)
@@ -40,8 +38,7 @@ pub fn handle_connection(edit connection: listener.Connection) {
 
     // Each wait has to end when there's output, or a player who reads it all could fall behind.
     connection.mark_idle()
-    output = room.output_for(seat.name)
-    if delay_for(allowance) is some(delay) {
+    if pace.delay() is some(delay) {
       connection.flush()  // Output is held back while more lines are waiting to be read.
       _ = connection.wait_for(output, delay, () => has_output(seat.name))
       continue
@@ -52,16 +49,17 @@ pub fn handle_connection(edit connection: listener.Connection) {
       output,
       () => has_output(seat.name),
     ) catch :too_long {
+      pace.count_line()
       connection.skip(max_line_size)
       is_too_long = true
       continue
     }
 
     typed = line else continue
+    pace.count_line()
     if replace(edit is_too_long, false) {
       refuse(seat.name, "That line is too long.")
     } else if not typed.trim().is_empty() {
-      _ = allowance.try_take(line_rate, Clock.monotonic())
       run_line(seat.name, typed)
     }
   }
@@ -69,18 +67,17 @@ pub fn handle_connection(edit connection: listener.Connection) {
 
 fn has_output(name: Str) -> Bool { shared_state.read(Shared, state => state.has_output(name)) }
 
-// How long it is until another line may be read, or none if it may be now.
-fn delay_for(allowance: Bucket) -> Duration? {
-  now = Clock.monotonic()
-  if allowance.remaining(line_rate, now) > 0 { return none }
-  allowance.time_until_refill(line_rate, now)
-}
-
-fn take_seat(edit connection: listener.Connection) -> Seat {
+fn take_seat(edit connection: listener.Connection, edit pace: Pace) -> Seat {
   loop {
     connection.send("What's your name?\n")
     connection.mark_idle()
+    while pace.delay() is some(delay) {
+      connection.flush()
+      if tasks.sleep(delay) is not :woke { fail listener.EndReason.draining }
+    }
+
     name = connection.read_line(max_line_size).utf8_lossy().trim().lower_ascii()
+    pace.count_line()
     if not is_name(name) {
       connection.send("! A name is 1 to {max_name_size} letters (a to z) or digits.\n")
       continue

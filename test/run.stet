@@ -57,11 +57,10 @@ fn main() {
   if Exec.stream(server, :output)?.next() is none { panic("the server didn't start") }
 
   var players = List<net.Conn>()
-  for number in 0..100 {
-    player = net.connect("127.0.0.1", port)
+  for _ in 0..100 { players.push(net.connect("127.0.0.1", port)) }
+  for number, player in players {
     player.add("p{number}\n".bytes)
     _ = read_until(player, "* p{number} joined")
-    players.push(player)
   }
 
   _ = read_until(net.connect("127.0.0.1", port), "! The server is full.")
