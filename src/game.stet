@@ -54,6 +54,22 @@ pub type Game {
   // The exceptions say for themselves what they may change.
   claim every method except [play, start_round, leave, reset] { @scores == old @scores }
   claim every method except [start_round, leave, reset] { @round_number == old @round_number }
+  claim every method except [play, start_round, leave, reset] { has_same_mail(@round, old @round) }
+
+  // Nobody gets a part in a round that's under way, since they might know its errand.
+  claim every method {
+    if (old self).turn() is not none {
+      every player in @players { player.role is :onlooker or (old @players).has(player) }
+    }
+  }
+
+spec fn has_same_mail(later: Round?, earlier: Round?) -> Bool {
+  if earlier is some(before) {
+    later is some(after) and after.has_only_moved_on(before)
+  } else {
+    later is none
+  }
+}
 
 spec fn is_on_own_side(player: Player, villagers: Team) -> Bool {
   match player.role {
@@ -186,6 +202,10 @@ fn Game.team_size(self, team: Team) -> Int { @players.count(player => player.tea
 pub fn Game.leave(edit self, name: Str) {
   claim @players == (old @players).filter(player => player.name != name)
   claim @players.is_empty() or (@scores == old @scores and @round_number == old @round_number)
+  claim @players.is_empty() or has_same_mail(@round, old @round)
+
+  // A turn isn't taken from those who stay.
+  claim if @players.any(player => (old self).turn() == player.role) { @turn() == (old self).turn() }
 
   @players.retain(player => player.name != name)
   if @players.is_empty() { @reset() } else { @skip_empty_turns() }

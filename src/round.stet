@@ -32,6 +32,10 @@ pub type Round {
       and (old @stage is :guessing or @guess == old @guess)
   }
 
+  // What has been eaten stays eaten, and once there's a note, no side loses its turn.
+  claim every method except [crawl] { @snails == old @snails }
+  claim every method { @note is none or Int(@stage) <= Int(old @stage) + 1 }
+
 pub type Refusal = not_your_turn | no_note | no_guess | guess_character | guess_size(key_words: Int)
 
 pub Refusal is Shown {
@@ -65,6 +69,11 @@ pub spec fn Round.trails(self) -> List<List<Square>> { @snails.trails }
 
 pub spec fn Round.has_snails(self, count: Int, appetite: Int) -> Bool {
   @snails.count == count and @snails.appetite == appetite
+}
+
+// Nothing has changed but whose turn it is.
+pub spec fn Round.has_only_moved_on(self, earlier: Round) -> Bool {
+  @errand == earlier.errand and @note == earlier.note and @snails == earlier.snails
 }
 
 // Replaces the draft.
