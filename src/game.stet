@@ -263,6 +263,23 @@ pub fn Game.play(edit self, name: Str, move: Move) {
   claim if fails or move is not :guess(_) { @scores == old @scores }
   claim if succeeds { (old self).turn() == @player(name).role }
 
+  // In a player's own turn, a note or a trail is refused only for breaking its rule.
+  claim if old @round is some(earlier) and earlier.turn() == (old self).player(name).role {
+    if move is :write(text) and earlier.turn() == :writer and grid.lay_out(text) returns page {
+      succeeds == earlier.allows_page(page)
+    }
+  }
+
+  claim if old @round is some(earlier) and earlier.turn() == (old self).player(name).role {
+    if move is :crawl(trail) and earlier.turn() == :snail {
+      succeeds == earlier.allows_trail(trail)
+    }
+  }
+
+  // No other move touches the note or the trails.
+  claim move is :write(_) or @round?.page() == (old @round)?.page()
+  claim move is :crawl(_) or @round?.trails() == (old @round)?.trails()
+
   // The round gets the note and the trail just as they were given.
   claim if succeeds and move is :write(text) {
     @round is some(current) and current.page() is some(page) and grid.is_layout_of(text, page)

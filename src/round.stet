@@ -71,6 +71,9 @@ pub spec fn Round.has_snails(self, count: Int, appetite: Int) -> Bool {
   @snails.count == count and @snails.appetite == appetite
 }
 
+pub spec fn Round.allows_page(self, page: Grid) -> Bool { note.avoids_errand(page, @errand) }
+pub spec fn Round.allows_trail(self, trail: [Square]) -> Bool { @snails.may_crawl(trail) }
+
 // Nothing has changed but whose turn it is.
 pub spec fn Round.has_only_moved_on(self, earlier: Round) -> Bool {
   @errand == earlier.errand and @note == earlier.note and @snails == earlier.snails
