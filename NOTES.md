@@ -2,10 +2,12 @@
 
 ## Open questions
 - **Should one person be stopped from holding several seats?** They aren't, since there are no
-  passwords and friends may share an address. So a snail could also be seated as a guesser.
+  passwords and friends may share an address. So a snail could also be seated as a guesser. And
+  someone who floods from dozens of seats can have a player on a slow link disconnected, or from
+  nearly all of them, one on any link. The alternative is a few seats for each address.
 - **Are an errand's little words, such as "a" and "the", forbidden?** Yes, but only as whole words,
   split or not. Otherwise "bake a cake" would ban the letter A. Every other word is refused even
-  inside a longer one.
+  inside a longer one. A row's end counts as a gap, so "bake a cake" does forbid ABRACADABR/A.
 - **Does appetite count letters or squares?** Squares, blank ones too, so spacing is a defense.
 - **Who is the host?** Whoever starts the server. One server holds one game at a time.
 
@@ -42,6 +44,7 @@
   most 200 ASCII characters, with a key word and no digits. A bad list stops the server at its start.
 - A name is 1 to 16 letters or digits, shown in lower case. A minute's silence before giving one
   closes the connection.
+- Once 75 seats are taken, an Internet address that holds 50 of them gets no more.
 - A line is at most 512 bytes. A connection earns 5 lines a second from when it opens, and can save
   up 20. Any more wait their turn. Names and blank lines count, as does each 512 bytes of a long one.
 - A player with over 64 KiB of output waiting is disconnected.

@@ -27,7 +27,7 @@ and nothing is encrypted or saved.
 
 | Option | Default | Meaning |
 |-|-|-|
-| `--errands FILE` | errands.txt, built in | Your list, with one errand on each line and `#` before comments |
+| `--errands FILE` | errands.txt, built in | Your list, with one errand on each line. A line that starts with `#` is skipped |
 | `--turns N` | 3 | How many times each team plays the villagers |
 | `--snails N` | 3 | How many trails cross each note |
 | `--appetite N` | 4 | The most squares in one trail |
@@ -61,31 +61,36 @@ Proved, for every input, of each call that doesn't panic:
   trail is accepted exactly when a snail is still hungry, the trail has at least one square and fits
   its appetite, and each square shares a side with the one before.
 - **Positions.** Each character of a note lands on the square that wrapping gives it, and a posted
-  note never changes. In the delivery and the reveal, each square on a trail is slime, and every
-  other holds just what was written there. A player's screen has those grids as whole lines, with
-  each mark under its column's letter, and the reveal has the original beside the remains. A screen
-  that's shown is queued whole for that player alone, unless they've quit or are too far behind.
+  note never changes. Only a crawl changes the trails. In the delivery and the reveal, each square
+  on a trail is slime, and every other holds just what was written there. A player's screen has
+  those grids as whole lines, with each mark under its column's letter, and the reveal has the
+  original beside the remains. A screen that's shown is queued whole for that player alone, unless
+  they've quit or are too far behind.
 - **Secrets.** While a round lasts, a guesser's or an onlooker's screen, the list of teams and the
   refusal of any of their moves are the same whatever the errand and the note are, apart from the
   remains and the number of key words once the mail arrives. Talk has an audience of just the
   speaker's role, and the writer's is refused.
 - **Turns.** Only the writer can write, a snail crawl and a guesser guess, each in their turn, and a
   guess ends the round. The writer and the guessers are on one team, and the snails on the other.
-  The teams alternate, and a game is over just when each has finished the game's number of turns.
+  Nobody gets a part in a round that's under way, and a player who leaves doesn't end the turn of
+  those who stay. The teams alternate, and a game is over just when each has finished the game's
+  number of turns.
 - **Points.** A guess earns its team 3 points if it has all of the errand's key words, 1 if it has
   some, and otherwise none. Nothing else changes the score, until a new game or an empty room
   clears it.
 
-The proofs start at a command that has been read, and stop at a player's queue of output. Only
-tested:
-- Reading a line into a command, reading the host's options and list, and dealing the errands.
+The proofs start at a move that has been handed to the game, and stop at a player's queue of output.
+Only tested:
+- Reading a line into a command, and handing it to the game under the right name.
+- Reading the host's options and list, and dealing the errands.
 - That a screen is shown whenever it changes, that talk goes to its audience, and that each queue
   reaches its connection.
 - That no other line gives a secret away. Random play in two rooms with different secrets compares
-  all that guessers and onlookers are sent, and with and without a newcomer, all that guessers are.
+  all that guessers and onlookers are sent. Guessers' lines are also compared with and without a
+  newcomer.
 - The one-line helpers that the claims share with the code, such as `Game.turn` and `Game.score`.
 - The words around the grids, the writers' order, the clock, picking a newcomer's team, moving on
-  when players leave, players who act at once, and the limits.
+  at `done` or when players leave, players who act at once, and the limits.
 
 Overflow and indexes are checked at run time. A panic in a command ends only that player's
 connection.
