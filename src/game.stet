@@ -314,9 +314,20 @@ pub fn Game.play(edit self, name: Str, move: Move) {
     }
   }
 
+  spec played = self
+  prove if move is :guess(text) {
+    @round is some(ended)
+      and ended.turn() is none
+      and ended.view(role) is :revealed(errand, _, some(guess))
+      and guess.text == text
+      and errand.deserves(text, guess.verdict)
+      and @score(villagers) == (old self).score(villagers) + points_for(guess.verdict)
+  }
+
   @skip_empty_turns()
 
-  // These steps keep the proof of a guess's points quick.
+  // These steps, and the one above, keep the proof of a guess's points quick.
+  prove if move is :guess(_) { identical(self, played) }
   prove identical(@players, old @players) and @player(name) == (old self).player(name)
   prove if move is :guess(_) { @player(name).team == villagers }
 }
