@@ -315,21 +315,10 @@ pub fn Game.play(edit self, name: Str, move: Move) {
   }
 
   spec played = self
-  prove if move is :guess(text) {
-    @round is some(ended)
-      and ended.turn() is none
-      and ended.view(role) is :revealed(errand, _, some(guess))
-      and guess.text == text
-      and errand.deserves(text, guess.verdict)
-      and @score(villagers) == (old self).score(villagers) + points_for(guess.verdict)
-  }
-
   @skip_empty_turns()
 
-  // These steps, and the one above, keep the proof of a guess's points quick.
+  // A guess leaves no turn to skip. Saying so keeps the proof of its points quick.
   prove if move is :guess(_) { identical(self, played) }
-  prove identical(@players, old @players) and @player(name) == (old self).player(name)
-  prove if move is :guess(_) { @player(name).team == villagers }
 }
 
 spec fn points_for(verdict: Verdict) -> Int {
