@@ -1,15 +1,7 @@
 # Notes
 
 ## Open questions
-- **Should one person be stopped from holding several seats?** They aren't, since there are no
-  passwords and friends may share an address. So a snail could also be seated as a guesser. And
-  someone who floods from dozens of seats can have a player on a slow link disconnected, or from
-  nearly all of them, one on any link. The alternative is a few seats for each address.
-- **Are an errand's little words, such as "a" and "the", forbidden?** Yes, but only as whole words,
-  split or not. Otherwise "bake a cake" would ban the letter A. Every other word is refused even
-  inside a longer one. A row's end counts as a gap, so "bake a cake" does forbid ABRACADABR/A.
-- **Does appetite count letters or squares?** Squares, blank ones too, so spacing is a defense.
-- **Who is the host?** Whoever starts the server. One server holds one game at a time.
+None.
 
 ## Rules that must always hold
 1. A note that contains one of the errand's words is refused, even if the word is split by spaces,
@@ -23,14 +15,20 @@
    number of turns.
 
 ## Other rules
+- The host is whoever starts the server. One server holds one game at a time.
+- One person may hold several seats, since there are no passwords and friends may share an address.
+  So a snail can also sit as a guesser, and a flood from dozens of seats can disconnect others.
 - Little words are single letters and those listed in src/errand.stet. The rest are key words.
+- A key word is forbidden even inside a longer word. A little word is forbidden only whole, split or
+  not. A row's end counts as a gap, so "bake a cake" forbids ABRACADABR/A.
 - A key word's regular plural or singular is both forbidden in the note and accepted in the guess.
   They're found by their endings, so a few non-words count too, but nothing under three letters.
 - A note is checked in reading order, and digits split a word as punctuation does. Misspellings,
   backward words and acrostics are allowed.
 - A note is 4 rows of 10 squares, in ASCII capitals, wrapped at spaces. It can't contain `~`.
-- Snails eat punctuation too, and slime blank squares. Trails may cross or double back, and a square
-  counts against appetite each time. The snails belong to the team, whatever its size.
+- Appetite counts squares, even blank or slimed ones, so spacing is a defense.
+- Snails eat punctuation too, and slime blank squares. Trails may cross or double back. A team's
+  snails belong to the whole team, whatever its size.
 - A guess is refused, and isn't used up, if it has no key word, more than the errand has, or a
   character outside ASCII, such as a curly quote.
 - During a round, talk reaches only those with the same role, the writer can't talk, and nobody can
