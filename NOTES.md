@@ -1,7 +1,9 @@
 # Notes
 
 ## Open questions
-None.
+- **May the shape of wild slime be a hint?** It is one. A wild snail starts on food and heads for
+  more, so a guesser can work out that a lone slimed square wasn't blank, though not what it held.
+  "No more than in a team game" is taken to mean the remains and the number of key words.
 
 ## Rules that must always hold
 1. A note that contains one of the errand's words is refused, even if the word is split by spaces,
@@ -10,9 +12,13 @@ None.
 3. Every surviving letter is delivered in exactly its original position, and no eaten one is.
 4. Guessers and onlookers see neither the errand nor the original note until the round is over, and
    no refusal gives them a hint. Nothing that a newcomer to the round types reaches a guesser.
-5. Only the writer writes, only snails crawl, and only the writer's teammates guess, once.
-6. A guess earns just its verdict's points, for the team that guessed, and both teams get the same
-   number of turns.
+   They learn no more in a wild game than in a team game, so no trail is listed before the reveal.
+5. Only the writer writes, only snails crawl, and only the other villagers guess, once. In a wild
+   game, every player is a villager.
+6. A guess earns just its verdict's points, for the side that guessed. In a team game that's played
+   to its end, both teams get the same number of turns.
+7. Wild snails never stop hungry while food is left, and eat just the squares that the reveal lists.
+8. In a wild game, the two scores add up to 3 for each finished round, however it ended.
 
 ## Other rules
 - The host is whoever starts the server. One server holds one game at a time.
@@ -35,9 +41,21 @@ None.
   switch teams. Someone who joins or reconnects only watches until the next round, and the
   guessers aren't told of them until the reveal.
 - When time runs out, or all who could act have left, the round moves on: a draft is posted, and the
-  remains are delivered. A round with no note or no guess scores nothing, and still counts.
+  remains are delivered. A round with no note or no guess earns the villagers nothing, and still
+  counts. Wild snails eat as soon as a note is posted, however that happens, and the guessers then
+  have a full turn.
 - Newcomers join the smaller team, and a team's writers take turns. A game can end in a draw, and
   it's forgotten when the last player leaves.
+- Plain `start` means the kind of game last played, or a team game in a room that's new or has
+  emptied. The word after it is `wild` or `teams`, in either case, and any other is refused.
+- A game is unfinished from its first round's start to its last round's end. Starting the other kind
+  drops it, and everyone is told. No start is accepted in a round, and a refused one changes nothing.
+- `start wild` is refused while a team game is unfinished and four or more are in the room, even if
+  one team is short. They can `switch`.
+- A wild round's writer is whoever has waited longest, counted from when they joined or from the
+  start of the last round that they wrote, in either kind of game.
+- A wild snail starts on random food. At each step it draws one of the nearest squares of food, and
+  then one of the steps toward it. The draws tell nothing about the order of the errands.
 - No errand repeats until the whole list has been dealt. The list is at most 1 MiB. An errand is at
   most 200 ASCII characters, with a key word and no digits. A bad list stops the server at its start.
 - A name is 1 to 16 letters or digits, shown in lower case. A minute's silence before giving one
