@@ -46,6 +46,11 @@ pub fn Square.numbered(index: Int) -> Square {
 
 pub fn Square.index(self) -> Int { @row * width + @column }
 
+// The fewest steps up, down or sideways.
+pub fn Square.distance_to(self, other: Square) -> Int {
+  (@column - other.column).abs() + (@row - other.row).abs()
+}
+
 pub data Grid { marks: [Mark; area] }
 
 pub fn Grid.at(self, square: Square) -> Mark { @marks[square.index()] }

@@ -40,8 +40,7 @@ pub fn Snails.crawl(edit self, trail: [Square]) fails BadTrail {
   if trail.size > @appetite { fail BadTrail.too_long(@appetite) }
   for step in 1..trail.size {
     (from, to) = (trail[step - 1], trail[step])
-    distance = (from.column - to.column).abs() + (from.row - to.row).abs()
-    if distance != 1 { fail BadTrail.gap(from, to) }
+    if from.distance_to(to) != 1 { fail BadTrail.gap(from, to) }
   }
 
   @trails.push(trail)
