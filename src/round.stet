@@ -1,9 +1,11 @@
 // One note's journey: it's written, nibbled, guessed at and revealed. The round's secrets are
 // private to this module, and only leave it through `view`.
+import random { Rng }
 import ./errand { Errand, Verdict }
 import ./grid { Grid, Square, slime }
 import ./note { Note }
 import ./snails { Snails, is_crossed }
+import ./wild
 
 pub type Role = writer | snail | guesser | onlooker
 
@@ -15,6 +17,7 @@ type Stage = writing | nibbling | guessing | over
 pub type Round {
   errand: Errand,
   snails: Snails,
+  wild_rng: Rng?,  // Wild snails draw their trails from this. It's none if players crawl them.
   stage: Stage = :writing,
   note: Note? = none,
   guess: Guess? = none,
@@ -26,15 +29,18 @@ pub type Round {
   // A round only goes forward, and what was done in a turn stays as it is once that turn is over.
   claim every method {
     @errand == old @errand
+      and @is_wild() == (old self).is_wild()
       and Int(@stage) >= Int(old @stage)
       and (old @stage is :writing or @note == old @note)
-      and (old @stage is :nibbling or @snails == old @snails)
+      and (old @stage == @mealtime() or @snails == old @snails)
       and (old @stage is :guessing or @guess == old @guess)
   }
 
   // What has been eaten stays eaten, and once there's a note, no side loses its turn.
-  claim every method except [crawl] { @snails == old @snails }
-  claim every method { @note is none or Int(@stage) <= Int(old @stage) + 1 }
+  claim every method except [crawl] { @snails == old @snails or @has_met_wild_snails(old self) }
+  claim every method {
+    @note is none or Int(@stage) <= Int(old @stage) + 1 or (@is_wild() and @stage is :guessing)
+  }
 
 pub type Refusal = not_your_turn | no_note | no_guess | guess_character | guess_size(key_words: Int)
 
@@ -51,7 +57,9 @@ pub Refusal is Shown {
   }
 }
 
-pub fn Round.new(take errand: Errand, take snails: Snails) -> Round { Round { errand, snails } }
+pub fn Round.new(take errand: Errand, take snails: Snails, wild_rng: Rng? = none) -> Round {
+  Round { errand, snails, wild_rng }
+}
 
 // Whose turn it is, or none once the round is over.
 pub fn Round.turn(self) -> Role? {
@@ -66,6 +74,17 @@ pub fn Round.turn(self) -> Role? {
 // These let other modules' claims speak of the secrets, which their code can't read.
 pub spec fn Round.page(self) -> Grid? { @note?.page }
 pub spec fn Round.trails(self) -> List<List<Square>> { @snails.trails }
+pub spec fn Round.is_wild(self) -> Bool { @wild_rng is not none }
+
+// Wild snails eat as the writer's turn ends, and so have no turn of their own.
+spec fn Round.mealtime(self) -> Stage {
+  if @is_wild() { :writing } else { :nibbling }
+}
+
+// Since `earlier`, a note has been posted in a wild round.
+pub spec fn Round.has_met_wild_snails(self, earlier: Round) -> Bool {
+  @is_wild() and @note is not none and earlier.stage is :writing and @stage is not :writing
+}
 
 pub spec fn Round.has_snails(self, count: Int, appetite: Int) -> Bool {
   @snails.count == count and @snails.appetite == appetite
@@ -74,9 +93,12 @@ pub spec fn Round.has_snails(self, count: Int, appetite: Int) -> Bool {
 pub spec fn Round.allows_page(self, page: Grid) -> Bool { note.avoids_errand(page, @errand) }
 pub spec fn Round.allows_trail(self, trail: [Square]) -> Bool { @snails.may_crawl(trail) }
 
-// Nothing has changed but whose turn it is.
+// Nothing has changed but whose turn it is, and what wild snails ate if the note was posted.
 pub spec fn Round.has_only_moved_on(self, earlier: Round) -> Bool {
-  @errand == earlier.errand and @note == earlier.note and @snails == earlier.snails
+  @errand == earlier.errand
+    and @note == earlier.note
+    and Int(@stage) >= Int(earlier.stage)
+    and (@snails == earlier.snails or @has_met_wild_snails(earlier))
 }
 
 // Replaces the draft.
@@ -149,6 +171,11 @@ pub fn Round.end_turn(edit self) {
     :writing if @note is not none => :nibbling
     :nibbling => :guessing
     :writing | :guessing | :over => :over
+  }
+
+  if @stage is :nibbling and @note is some(posted) and edit @wild_rng is some(rng) {
+    wild.forage(edit @snails, posted.page, edit rng)
+    @stage = :guessing
   }
 }
 

@@ -82,3 +82,23 @@ test "a guess with a phone's punctuation doesn't use up the team's try on fewer 
   expect round.make_guess(:guesser, text) fails :guess_character
   expect round.make_guess(:guesser, "feed the cat") == :right
 }
+
+test "wild snails eat as soon as the note is posted, and the guessers still get their turn" {
+  var round = Round(chore(), Snails(2, 3), random.new(0))
+  round.write(:writer, "first draft")
+  round.write(:writer, "ox")
+  expect round.view(:writer) == :composing(chore(), grid.lay_out("ox"))
+  if each(true, false) { round.finish(:writer) } else { round.end_turn() }
+
+  var remains = grid.lay_out("_")
+  remains.marks[0] = '~'
+  remains.marks[1] = '~'
+  expect round.view(:guesser) == :delivered(remains, 2)
+  expect round.crawl(each(Role.all), corner) fails Refusal.not_your_turn
+}
+
+test "wild snails have nothing to eat if no note was written" {
+  var round = Round(chore(), Snails(2, 3), random.new(0))
+  round.end_turn()
+  expect round.view(:guesser) == :revealed(chore(), none, none)
+}
