@@ -1,4 +1,5 @@
 // The players, their teams and the score, from one round to the next.
+import random { Rng }
 import ./deck { Deck }
 import ./errand { Verdict }
 import ./grid { Square }
@@ -6,6 +7,9 @@ import ./round { Role, Round, View, are_remains }
 import ./snails { Snails }
 
 pub const min_team_size = 2  // A writer and a guesser.
+
+// In a wild game, everyone is a villager, and the server crawls the snails.
+pub type Kind = teams | wild
 
 pub table Team | title: Str {
   lettuce      | "Lettuce"
@@ -19,7 +23,7 @@ pub fn Team.other(self) -> Team {
 pub type Turns = Int where it >= 1
 pub type TurnTime = Duration where it >= 1s
 
-// `turns` is how many times each team plays the villagers.
+// `turns` is how many times each team plays the villagers. A wild game has as many rounds in all.
 pub data Rules {
   turns: Turns,
   snail_count: snails.Count,
@@ -32,6 +36,8 @@ pub data Player { name: Text, team: Team, role: Role }
 pub type Game {
   pub readonly rules: Rules,
   deck: Deck,
+  wild_rng: Rng,  // This isn't the deck's, or trails could give away the errands to come.
+  pub readonly kind: Kind = :teams,
   pub readonly players: List<Player> = [],  // Whoever has waited longest to write comes first.
   pub readonly round_number: Size = 0,
   round: Round? = none,
@@ -39,14 +45,15 @@ pub type Game {
   writers_teams: ProofOnly<List<Team>> = proof_only([]),  // One for each round of this game so far.
 }
   claim @round_number <= 2 * @rules.turns and (@round is none) == (@round_number == 0)
-  claim @writers_teams.count_of(:lettuce) == (@round_number + 1) / 2
-  claim @writers_teams.count_of(:radish) == @round_number / 2
+  claim if @kind is :teams { @writers_teams.count_of(:lettuce) == (@round_number + 1) / 2 }
+  claim if @kind is :teams { @writers_teams.count_of(:radish) == @round_number / 2 }
   claim if @round is some(current) { current.has_snails(@rules.snail_count, @rules.appetite) }
 
   // While a round lasts, it has one writer at most, and nobody plays for the other side.
   claim if @round?.turn() is not none {
-    @players.count(player => player.role is :writer) <= 1
-      and every player in @players { is_on_own_side(player, villagers_in(@round_number)) }
+    @players.count(player => player.role is :writer) <= 1 and every player in @players {
+      is_on_own_side(player, village_team_in(@kind, @round_number))
+    }
   }
 
   claim every method { @rules == old @rules }
@@ -71,7 +78,8 @@ spec fn has_same_mail(later: Round?, earlier: Round?) -> Bool {
   }
 }
 
-spec fn is_on_own_side(player: Player, villagers: Team) -> Bool {
+spec fn is_on_own_side(player: Player, village_team: Team?) -> Bool {
+  villagers = village_team else return player.role is not :snail
   match player.role {
     :writer | :guesser => player.team == villagers
     :snail => player.team != villagers
@@ -81,7 +89,13 @@ spec fn is_on_own_side(player: Player, villagers: Team) -> Bool {
 
 pub type Move = write(Text) | crawl(List<Square>) | guess(Text) | done
 
-pub type Refusal = round_under_way | no_round | too_few_players | writer_talking
+pub type Refusal =
+  | round_under_way
+  | no_round
+  | too_few_players
+  | alone
+  | team_game_unfinished
+  | writer_talking
 
 pub Refusal is Shown {
   fn text(self) -> Text {
@@ -89,12 +103,16 @@ pub Refusal is Shown {
       :round_under_way => "Wait until this round is over."
       :no_round => "No round is under way. Type: start"
       :too_few_players => "Each team needs {min_team_size} players. Type: who"
+      :alone => "A wild game needs {min_team_size} players."
+      :team_game_unfinished => "There are enough players to finish the team game first. Type: who"
       :writer_talking => "The writer has to keep quiet until the round is over."
     }
   }
 }
 
-pub fn Game.new(rules: Rules, take deck: Deck) -> Game { Game { rules, deck } }
+pub fn Game.new(rules: Rules, take deck: Deck, wild_seed: u64) -> Game {
+  Game { rules, deck, wild_rng: random.new(wild_seed) }
+}
 
 pub fn Game.player(self, name: Str) -> Player {
   claim result.name == name and @players.has(result)
@@ -115,9 +133,11 @@ pub fn Game.leader(self) -> Team? {
   Team.all.first_where(team => @score(team) > @score(team.other()))
 }
 
-pub fn Game.villagers(self) -> Team { villagers_in(@round_number) }
+// The team that plays the villagers, or none if everyone does.
+pub fn Game.village_team(self) -> Team? { village_team_in(@kind, @round_number) }
 
-fn villagers_in(round_number: Size) -> Team {
+fn village_team_in(kind: Kind, round_number: Size) -> Team? {
+  if kind is :wild { return none }
   if round_number % 2 == 1 { :lettuce } else { :radish }
 }
 
@@ -125,12 +145,18 @@ fn villagers_in(round_number: Size) -> Team {
 pub fn Game.turn(self) -> Role? { @round?.turn() }
 
 pub fn Game.is_over(self) -> Bool {
-  // A game ends just when both teams have had the host's number of turns.
-  claim result
-    == (@turn() is none and every team: Team { @writers_teams.count_of(team) == @rules.turns })
+  // A team game ends just when both teams have had the host's number of turns.
+  claim if @kind is :teams {
+    result
+      == (@turn() is none and every team: Team { @writers_teams.count_of(team) == @rules.turns })
+  }
+
+  claim result == (@turn() is none and @round_number == 2 * @rules.turns)
 
   @round_number / 2 == @rules.turns and @turn() is none
 }
+
+pub fn Game.is_unfinished(self) -> Bool { @round_number > 0 and not @is_over() }
 
 pub fn Game.view(self, name: Str) -> View? {
   // The screen's claims start from this view, so its grids have to be this round's.
@@ -155,6 +181,7 @@ pub spec fn Game.differs_only_in_secrets(self, other: Game) -> Bool {
     and other.round is some(theirs)
     and mine.differs_only_in_secrets(theirs)
     and @rules == other.rules
+    and @kind == other.kind
     and @players == other.players
     and @round_number == other.round_number
     and @scores == other.scores
@@ -208,7 +235,7 @@ pub fn Game.leave(edit self, name: Str) {
   claim if @players.any(player => (old self).turn() == player.role) { @turn() == (old self).turn() }
 
   @players.retain(player => player.name != name)
-  if @players.is_empty() { @reset() } else { @skip_empty_turns() }
+  if @players.is_empty() { @reset(:teams) } else { @skip_empty_turns() }
 }
 
 pub fn Game.switch_team(edit self, name: Str) {
@@ -217,49 +244,75 @@ pub fn Game.switch_team(edit self, name: Str) {
   player.team = player.team.other()
 }
 
-// After the last round, this begins a new game.
-pub fn Game.start_round(edit self) {
-  claim succeeds
-    == ((old self).turn() is none
-      and every team: Team { (old @players).count(player => player.team == team) >= 2 })
+// After the last round, or if the kind changes, this begins a new game.
+pub fn Game.start_round(edit self, kind: Kind) {
+  spec is_new_game = kind != (old @kind) or (old self).is_over()
+  claim succeeds == (old self).may_start(kind)
   claim if fails { identical(self, old self) }
   claim if succeeds {
     @round is some(current) and current.page() is none and current.trails().is_empty()
   }
 
-  claim if succeeds and (old self).is_over() { @round_number == 1 and @scores == [0, 0] }
+  claim if succeeds and is_new_game { @round_number == 1 and @scores == [0, 0] }
 
   // Within a game, the teams take turns and keep their points.
-  claim if succeeds and not (old self).is_over() {
-    @villagers() != (old self).villagers()
+  claim if succeeds and not is_new_game {
+    (kind is :wild or @village_team() != (old self).village_team())
       and @scores == old @scores
       and @round_number == old @round_number + 1
   }
 
-  claim if succeeds {
-    every player in @players { (player.role is :snail) == (player.team != @villagers()) }
+  claim if succeeds and kind is :teams {
+    every player in @players { (player.role is :snail) == (player.team != @village_team()) }
   }
 
-  if @turn() is not none { fail Refusal.round_under_way }
-  if Team.all.any(team => @team_size(team) < min_team_size) { fail Refusal.too_few_players }
-  if @is_over() { @reset() }
+  @check_start(kind)
+  if kind != @kind or @is_over() { @reset(kind) }
   @round_number += 1
-  @round = Round(@deck.deal(), Snails(@rules.snail_count, @rules.appetite))
+  rng = if kind is :wild { some(random.new(@wild_rng.next())) } else { none }
+  @round = Round(@deck.deal(), Snails(@rules.snail_count, @rules.appetite), rng)
 
-  villagers = villagers_in(@round_number)
+  villagers = village_team_in(kind, @round_number)
   for edit player in @players {
-    player.role = if player.team == villagers { :guesser } else { :snail }
+    player.role = if kind is :wild or player.team == villagers { :guesser } else { :snail }
   }
 
-  position = @players.find_where(player => player.team == villagers) else panic("no team is empty")
+  position =
+    @players.find_where(player => player.role is :guesser) else panic("there are villagers")
   writer = @players.remove(position)
   @writers_teams = proof_only(@writers_teams + [writer.team])
   @players.push(Player { ..writer, role: :writer })
 }
 
+fn Game.check_start(self, kind: Kind) {
+  if @turn() is not none { fail Refusal.round_under_way }
+  match kind {
+    :teams => if Team.all.any(team => @team_size(team) < min_team_size) {
+      fail Refusal.too_few_players
+    }
+    :wild => {
+      if @players.size < min_team_size { fail Refusal.alone }
+      if @kind is :teams and @is_unfinished() and @players.size >= 2 * min_team_size {
+        fail Refusal.team_game_unfinished
+      }
+    }
+  }
+}
+
+spec fn Game.may_start(self, kind: Kind) -> Bool {
+  has_team_rounds_left = @kind is :teams and 0 < @round_number < 2 * @rules.turns
+  @turn() is none and match kind {
+    :teams => every team: Team { @players.count(player => player.team == team) >= 2 }
+    :wild => @players.size >= 2 and not (has_team_rounds_left and @players.size >= 4)
+  }
+}
+
 pub fn Game.play(edit self, name: Str, move: Move) {
   // Only a guess scores, and only for the villagers.
-  claim @score(@villagers().other()) == (old self).score(@villagers().other())
+  claim every team: Team {
+    team == @village_team() or @score(team) == (old self).score(team)
+  }
+
   claim if fails or move is not :guess(_) { @scores == old @scores }
   claim if succeeds { (old self).turn() == @player(name).role }
 
@@ -297,11 +350,13 @@ pub fn Game.play(edit self, name: Str, move: Move) {
     @view(name) is some(:revealed(errand, _, some(guess)))
       and guess.text == text
       and errand.deserves(text, guess.verdict)
-      and @score(team) == (old self).score(team) + points_for(guess.verdict)
+      and if @kind is :teams {
+        @score(team) == (old self).score(team) + points_for(guess.verdict)
+      }
   }
 
   role = @player(name).role
-  villagers = @villagers()
+  village_team = @village_team()
   if @turn() is none { fail Refusal.no_round }
   edit current = @round else panic("a turn belongs to a round")
   match move {
@@ -310,7 +365,7 @@ pub fn Game.play(edit self, name: Str, move: Move) {
     :done => current.finish(role)
     :guess(text) => {
       verdict = current.make_guess(role, text)
-      @scores[Int(villagers)] += verdict.points
+      if village_team is some(team) { @scores[Int(team)] += verdict.points }
     }
   }
 
@@ -343,7 +398,8 @@ fn Game.skip_empty_turns(edit self) {
   }
 }
 
-fn Game.reset(edit self) {
+fn Game.reset(edit self, kind: Kind) {
+  @kind = kind
   @round_number = 0
   @round = none
   @scores = [0, 0]

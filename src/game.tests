@@ -2,8 +2,11 @@ const names: List<Text> = ["ann", "bob", "cy", "di"]
 
 // Ann and cy are Lettuce, and bob and di are Radish.
 fn game_of_four(turns: Turns = 2) -> Game {
-  var game =
-    Game(Rules { turns, snail_count: 2, appetite: 3, turn_time: 1m }, deck.parse("feed the cat", 0))
+  var game = Game(
+    Rules { turns, snail_count: 2, appetite: 3, turn_time: 1m },
+    deck.parse("feed the cat", 0),
+    0,
+  )
   for name in names { game.join(name) }
   game
 }
@@ -12,15 +15,15 @@ fn Game.named(self, role: Role) -> Text {
   @players.first_where(player => player.role == role)?.name else panic("nobody has that role")
 }
 
-fn Game.post_note(edit self) {
-  @start_round()
+fn Game.post_note(edit self, kind: Kind = :teams) {
+  @start_round(kind)
   @play(@named(:writer), :write("puss"))
   @play(@named(:writer), :done)
 }
 
-fn Game.play_round(edit self, guess: Str) {
-  @post_note()
-  @play(@named(:snail), :done)
+fn Game.play_round(edit self, guess: Str, kind: Kind = :teams) {
+  @post_note(kind)
+  if kind is :teams { @play(@named(:snail), :done) }
   @play(@named(:guesser), :guess(guess))
 }
 
@@ -36,7 +39,7 @@ test "teams and writers take turns, and a new game starts from nothing" {
   expect game.is_over()
   expect (game.score(:lettuce), game.score(:radish)) == (4, 1)
 
-  game.start_round()
+  game.start_round(:teams)
   expect (game.round_number, game.scores) == (1, [0, 0])
 }
 
@@ -44,11 +47,11 @@ test "a round needs two on each team, and teams are fixed while it lasts" {
   var game = game_of_four()
   expect game.play("ann", :done) fails Refusal.no_round
   game.switch_team("ann")
-  expect game.start_round() fails :too_few_players
+  expect game.start_round(:teams) fails :too_few_players
   game.switch_team("bob")
-  game.start_round()
+  game.start_round(:teams)
   expect game.switch_team("ann") fails :round_under_way
-  expect game.start_round() fails :round_under_way
+  expect game.start_round(:teams) fails :round_under_way
 }
 
 test "a snail who comes back as a villager can't guess" {
@@ -58,7 +61,7 @@ test "a snail who comes back as a villager can't guess" {
   game.leave("ann")
   game.leave("bob")
   game.join("bob")
-  expect game.player("bob").team == game.villagers()
+  expect game.player("bob").team == game.village_team()
   expect game.play("bob", :guess("feed cat")) fails round.Refusal.not_your_turn
 }
 
@@ -86,7 +89,7 @@ test "a game lasts until both teams have had their turns, however its rounds end
   turns: Turns = each(1..=3)
   var game = game_of_four(turns), writers_teams = List<Team>()
   while not game.is_over() {
-    game.start_round()
+    game.start_round(:teams)
     writers_teams.push(game.player(game.named(:writer)).team)
     if game.round_number % 3 == 0 { game.play(game.named(:writer), :write("puss")) }
     while game.turn() is not none { game.time_out() }
@@ -100,7 +103,7 @@ test "each of a team's players writes before any writes again" {
   var game = game_of_four(6), writers = List<Text>()
   for name in ["eve", "flo"] { game.join(name) }
   while not game.is_over() {
-    game.start_round()
+    game.start_round(:teams)
     writers.push(game.named(:writer))
     game.time_out()
   }
@@ -110,9 +113,59 @@ test "each of a team's players writes before any writes again" {
 
 test "a name that begins another is a different player" {
   var game = game_of_four()
-  game.start_round()
+  game.start_round(:teams)
   game.join("an")
   expect game.play("an", :write("puss")) fails round.Refusal.not_your_turn
   game.leave("an")
   expect game.turn() == :writer
+}
+
+test "a wild game needs two players, on any teams" {
+  var game = game_of_four()
+  for name in ["bob", "cy", "di"] { game.leave(name) }
+  expect game.start_round(:wild) fails :alone
+  game.join("bob")
+  if each(true, false) { game.switch_team("bob") }
+  game.start_round(:wild)
+  expect game.start_round(each(Kind.all)) fails :round_under_way
+}
+
+test "in a wild game, whoever has waited longest writes, and everyone else guesses" {
+  var game = game_of_four(3), writers = List<Text>()
+  game.switch_team("bob")
+  while not game.is_over() {
+    game.start_round(:wild)
+    expect game.players.count(player => player.role is :guesser) == game.players.size - 1
+    writers.push(game.named(:writer))
+    if game.round_number == 1 { game.join("eve") }
+    game.time_out()
+  }
+
+  expect writers.join(" ") == "ann bob cy di ann eve"
+}
+
+test "four players have to finish their team game, but three may drop it" {
+  var game = game_of_four()
+  game.play_round("feed cat")
+  if each(true, false) { game.switch_team("di") }
+  expect game.start_round(:wild) fails :team_game_unfinished
+  game.leave("di")
+  game.start_round(:wild)
+  expect (game.round_number, game.score(:lettuce)) == (1, 0)
+}
+
+test "a finished game of either kind may be followed by either" {
+  (first, second) = (each(Kind.all), each(Kind.all))
+  var game = game_of_four(1)
+  while not game.is_over() { game.play_round("feed cat", first) }
+  game.post_note(second)
+  expect (game.kind, game.round_number, game.scores) == (second, 1, [0, 0])
+  expect game.turn() == if second is :wild { Role.guesser } else { Role.snail }
+}
+
+test "a room that empties goes back to team games" {
+  var game = game_of_four()
+  game.start_round(:wild)
+  for name in names { game.leave(name) }
+  expect game.kind == :teams
 }

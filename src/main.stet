@@ -30,7 +30,7 @@ fn main() {
     deck.standard_list
   }
 
-  errands = deck.parse(list, Random.bytes(8).load_le64(0))
+  errands = deck.parse(list, fresh_seed())
   rules = Rules {
     turns: options.turns,
     snail_count: options.snails,
@@ -38,7 +38,7 @@ fn main() {
     turn_time: options.time,
   }
 
-  with Shared = room.new(Game(rules, errands)) {
+  with Shared = room.new(Game(rules, errands, fresh_seed())) {
     has_listened = listener.serve(
       options.listen.host,
       options.listen.port,
@@ -51,3 +51,5 @@ fn main() {
     if not has_listened { tasks.quit(1) }
   }
 }
+
+fn fresh_seed() -> u64 { Random.bytes(8).load_le64(0) }

@@ -40,7 +40,7 @@ pub fn Room.leave(edit self, edit tx: Tx, name: Str) {
 // A command that's refused fails with the reason, and so changes nothing.
 pub fn Room.run(edit self, edit tx: Tx, name: Str, typed: Command) {
   match typed {
-    :start => @change_game(edit tx, game => game.start_round())
+    :start => @change_game(edit tx, game => game.start_round(game.kind))
     :move(move) => {
       before = @game.view(name)
       @change_game(edit tx, game => game.play(name, move))

@@ -26,7 +26,7 @@ type World { room: Room, animal: Text, note: Text }
 
 fn World.new(animal: Str, note: Str) -> World {
   rules = Rules { turns: 1, snail_count: 2, appetite: 2, turn_time: 1s }
-  room = Room { game: Game(rules, deck.parse("feed the {animal}", 0)) }
+  room = Room { game: Game(rules, deck.parse("feed the {animal}", 0), 0) }
   var world = World { room, animal, note }
   for person in Person.all { world.act(person.name, :come_or_go) }
   world

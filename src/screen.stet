@@ -46,7 +46,8 @@ pub fn look(game: Game, name: Str, time_left: Duration) -> Text {
   view = game.view(name) else return lobby
   clock = if game.turn() is none { "" } else { ", {time_left.seconds()}s left" }
   rounds = 2 * i128(game.rules.turns)
-  title = "--- Round {game.round_number} of {rounds}: mail for {game.villagers().title}{clock} ---"
+  addressee = game.village_team()?.title else "the village"
+  title = "--- Round {game.round_number} of {rounds}: mail for {addressee}{clock} ---"
   paragraphs = describe(view, game, game.player(name).role)
   shown = "\n{title}\n{paragraphs.join("\n")}"
   spec parts = paragraphs.map(paragraph => paragraph.bytes)
@@ -172,7 +173,8 @@ fn beside(left: Str, right: Str) -> Text { left.pad_end(30) + right }
 
 fn what_next(game: Game) -> Text {
   if not game.is_over() {
-    return "{game.villagers().other().title} writes next. Type: start"
+    villagers = game.village_team() else return "For the next round, type: start"
+    return "{villagers.other().title} writes next. Type: start"
   }
 
   ending = if game.leader() is some(team) { "{team.title} wins!" } else { "It's a draw!" }
