@@ -33,6 +33,9 @@ pub data Rules {
 
 pub data Player { name: Text, team: Team, role: Role }
 
+// A team game uses `teams`, and a wild one `village`.
+type Scores { teams: [Int; 2] = [0, 0], village: Int = 0 }
+
 pub type Game {
   pub readonly rules: Rules,
   deck: Deck,
@@ -41,7 +44,7 @@ pub type Game {
   pub readonly players: List<Player> = [],  // Whoever has waited longest to write comes first.
   pub readonly round_number: Size = 0,
   round: Round? = none,
-  scores: [Int; 2] = [0, 0],
+  scores: Scores = Scores {},
   writers_teams: ProofOnly<List<Team>> = proof_only([]),  // One for each round of this game so far.
 }
   claim @round_number <= 2 * @rules.turns and (@round is none) == (@round_number == 0)
@@ -124,7 +127,15 @@ fn Game.position_of(self, name: Str) -> Int {
   @players.find_where(player => player.name == name) else panic("only those who joined can play")
 }
 
-pub fn Game.score(self, team: Team) -> Int { @scores[Int(team)] }
+pub fn Game.score(self, team: Team) -> Int { @scores.teams[Int(team)] }
+
+pub fn Game.village_score(self) -> Int { @scores.village }
+
+// The snails get the rest of each round's points, however it ended, so theirs needn't be stored.
+pub fn Game.wild_snails_score(self) -> Int {
+  finished_rounds = if @turn() is none { @round_number } else { @round_number - 1 }
+  finished_rounds * Verdict.right.points - @village_score()
+}
 
 pub fn Game.leader(self) -> Team? {
   claim (result is none) == (@score(:lettuce) == @score(:radish))
@@ -253,7 +264,9 @@ pub fn Game.start_round(edit self, kind: Kind) {
     @round is some(current) and current.page() is none and current.trails().is_empty()
   }
 
-  claim if succeeds and is_new_game { @round_number == 1 and @scores == [0, 0] }
+  claim if succeeds and is_new_game {
+    @round_number == 1 and @scores == Scores { teams: [0, 0], village: 0 }
+  }
 
   // Within a game, the teams take turns and keep their points.
   claim if succeeds and not is_new_game {
@@ -350,8 +363,9 @@ pub fn Game.play(edit self, name: Str, move: Move) {
     @view(name) is some(:revealed(errand, _, some(guess)))
       and guess.text == text
       and errand.deserves(text, guess.verdict)
-      and if @kind is :teams {
-        @score(team) == (old self).score(team) + points_for(guess.verdict)
+      and match @kind {
+        :teams => @score(team) == (old self).score(team) + points_for(guess.verdict)
+        :wild => @village_score() == (old self).village_score() + points_for(guess.verdict)
       }
   }
 
@@ -365,7 +379,13 @@ pub fn Game.play(edit self, name: Str, move: Move) {
     :done => current.finish(role)
     :guess(text) => {
       verdict = current.make_guess(role, text)
-      if village_team is some(team) { @scores[Int(team)] += verdict.points }
+      edit score = if village_team is some(team) {
+        @scores.teams[Int(team)]
+      } else {
+        @scores.village
+      }
+
+      score += verdict.points
     }
   }
 
@@ -402,6 +422,6 @@ fn Game.reset(edit self, kind: Kind) {
   @kind = kind
   @round_number = 0
   @round = none
-  @scores = [0, 0]
+  @scores = Scores {}
   @writers_teams = proof_only([])
 }

@@ -1,4 +1,5 @@
 const names: List<Text> = ["ann", "bob", "cy", "di"]
+const no_points: Scores = Scores { teams: [0, 0], village: 0 }
 
 // Ann and cy are Lettuce, and bob and di are Radish.
 fn game_of_four(turns: Turns = 2) -> Game {
@@ -40,7 +41,7 @@ test "teams and writers take turns, and a new game starts from nothing" {
   expect (game.score(:lettuce), game.score(:radish)) == (4, 1)
 
   game.start_round(:teams)
-  expect (game.round_number, game.scores) == (1, [0, 0])
+  expect (game.round_number, game.scores) == (1, no_points)
 }
 
 test "a round needs two on each team, and teams are fixed while it lasts" {
@@ -82,7 +83,7 @@ test "the game is forgotten when the last player leaves" {
   for name in names { game.leave(name) }
   game.join("eve")
   expect game.view("eve") is none
-  expect game.scores == [0, 0]
+  expect game.scores == no_points
 }
 
 test "a game lasts until both teams have had their turns, however its rounds end" {
@@ -159,7 +160,7 @@ test "a finished game of either kind may be followed by either" {
   var game = game_of_four(1)
   while not game.is_over() { game.play_round("feed cat", first) }
   game.post_note(second)
-  expect (game.kind, game.round_number, game.scores) == (second, 1, [0, 0])
+  expect (game.kind, game.round_number, game.scores) == (second, 1, no_points)
   expect game.turn() == if second is :wild { Role.guesser } else { Role.snail }
 }
 
@@ -168,4 +169,34 @@ test "a room that empties goes back to team games" {
   game.start_round(:wild)
   for name in names { game.leave(name) }
   expect game.kind == :teams
+}
+
+fn Game.wild_scores(self) -> (Int, Int) { (@village_score(), @wild_snails_score()) }
+
+test "the wild snails get the rest of a round's 3 points, once it's over" {
+  var game = game_of_four()
+  for (guess, scores) in [("feed cat", (3, 0)), ("feed dog", (4, 2)), ("walk dog", (4, 5))] {
+    game.play_round(guess, :wild)
+    expect game.wild_scores() == scores
+  }
+
+  game.post_note(:wild)
+  expect game.wild_scores() == (4, 5)
+  game.time_out()
+  expect game.wild_scores() == (4, 8)
+  game.start_round(:wild)
+  expect game.wild_scores() == (0, 0)
+}
+
+test "the wild snails get all 3 points if the writer or the guessers are late or leave" {
+  var game = game_of_four()
+  absent = each(Role.writer, Role.guesser)
+  if absent is :writer { game.start_round(:wild) } else { game.post_note(:wild) }
+  if each(true, false) {
+    game.time_out()
+  } else {
+    for player in game.players.filter(other => other.role == absent) { game.leave(player.name) }
+  }
+
+  expect game.wild_scores() == (0, 3)
 }
