@@ -1,8 +1,8 @@
 // What a player can type.
-import ./game { Move }
+import ./game { Kind, Move }
 import ./grid { Square }
 
-pub type Command = start | move(Move) | look | who | switch | say(Text) | help | quit
+pub type Command = start(Kind?) | move(Move) | look | who | switch | say(Text) | help | quit
 
 pub type BadCommand = unprintable | unknown | usage(Text) | bad_square(Text)
 
@@ -30,7 +30,8 @@ pub fn parse(line: [u8]) -> Command {
   match verb.lower_ascii() {
     "say" if rest.is_empty() => fail BadCommand.usage("say hello")
     "say" => :say(rest)
-    "start" if rest.is_empty() => :start
+    "start" if rest.is_empty() => :start(none)
+    "start" => :start(parse_kind(rest))
     "write" if rest.is_empty() => fail BadCommand.usage("write your note")
     "write" => :move(:write(rest))
     "crawl" => :move(:crawl(parse_trail(rest)))
@@ -43,6 +44,10 @@ pub fn parse(line: [u8]) -> Command {
     "quit" if rest.is_empty() => :quit
     else => fail BadCommand.unknown
   }
+}
+
+fn parse_kind(text: Str) -> Kind {
+  Kind.from_name(text.lower_ascii()) else fail BadCommand.usage("start wild   (or: start teams)")
 }
 
 fn parse_trail(text: Str) -> List<Square> {

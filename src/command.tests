@@ -1,5 +1,10 @@
 expect parse("  SAY \t olá, all ") == :say("olá, all")
 expect parse("say") fails :usage(_)
+expect parse("start") == :start(none)
+expect parse("Start  WILD") == :start(:wild)
+expect parse("start teams") == :start(:teams)
+expect parse("start team") fails :usage(_)
+expect parse("start wild now") fails :usage(_)
 expect parse("quit stalling") fails :unknown
 expect parse("say hi\rann left.") fails :unprintable
 expect parse("say \u{1b}[2J") fails :unprintable

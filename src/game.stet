@@ -9,7 +9,10 @@ import ./snails { Snails }
 pub const min_team_size = 2  // A writer and a guesser.
 
 // In a wild game, everyone is a villager, and the server crawls the snails.
-pub type Kind = teams | wild
+pub table Kind | title: Str {
+  teams        | "team game"
+  wild         | "wild game"
+}
 
 pub table Team | title: Str {
   lettuce      | "Lettuce"
@@ -105,7 +108,7 @@ pub Refusal is Shown {
     match self {
       :round_under_way => "Wait until this round is over."
       :no_round => "No round is under way. Type: start"
-      :too_few_players => "Each team needs {min_team_size} players. Type: who"
+      :too_few_players => "Each team needs {min_team_size} players. Type: who   (or: start wild)"
       :alone => "A wild game needs {min_team_size} players."
       :team_game_unfinished => "There are enough players to finish the team game first. Type: who"
       :writer_talking => "The writer has to keep quiet until the round is over."

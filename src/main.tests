@@ -279,7 +279,7 @@ test "the game goes on when the writer's connection drops" with scenarios {
     _ = send("cy", "start")
     close("ann")
     expect receive("cy").contains("No note was written.")
-    expect send("cy", "start") == "! Each team needs 2 players. Type: who\n"
+    expect send("cy", "start") == "! Each team needs 2 players. Type: who   (or: start wild)\n"
     join(["ann"])
     expect send("ann", "start").contains("Round 2 of 2: mail for Radish")
     close("bob")
@@ -479,5 +479,102 @@ test "a connection gets 5 lines for each second of its life, whatever they are" 
     since = checkpoint()
     expect visit("pest", typed).ends_with("Goodbye.\n")
     expect checkpoint().at - since.at >= 200 * typed.count("\n")
+  })
+}
+
+fn wild_scores(villagers: Int, names: Str, snail_points: Int) -> Text {
+  "\nVillagers ({villagers} points): {names}\nWild snails ({snail_points} points)\n"
+}
+
+test "the lobby, help and the refusal for short teams offer a wild game" with scenarios {
+  with_server(() => {
+    connect(["ann"])
+    for line in ["ann", "help", "start", "start teams"] {
+      expect send("ann", line).contains("start wild")
+    }
+  })
+}
+
+test "two players play a whole wild game, and start another" with scenarios {
+  with_host("--turns 1 --snails 1", "feed the cat", () => {
+    join(["ann"])
+    expect send("ann", "start wild") == "! A wild game needs 2 players.\n"
+    join(["bob"])
+    expect send("bob", "start") == "! Each team needs 2 players. Type: who   (or: start wild)\n"
+    expect send("bob", "start wild").starts_with("\n--- Round 1 of 2: mail for the village, 120s")
+    _ = send("ann", "write p__s\ndone")
+    expect receive("bob") == """
+
+      --- Round 1 of 2: mail for the village, 120s left ---
+      The mail has arrived! The errand has 2 key words.
+          a b c d e f g h i j
+        +---------------------+
+      1 | ~ ~ ~ ~             |
+      2 |                     |
+      3 |                     |
+      4 |                     |
+        +---------------------+
+      The village has one try. Type: guess THE ERRAND
+
+      """
+
+    expect send("bob", "crawl a2") == "! It isn't your turn to do that. Type: look\n"
+    expect send("bob", "guess feed cat").contains(wild_scores(3, "ann, bob", 0))
+
+    expect send("bob", "start").contains("You're the writer.")
+    _ = send("bob", "write meow\ndone")
+    ending = "The villagers win! For a new game, type: start wild   (or: start teams)\n"
+    expect send("ann", "guess feed dog").ends_with(wild_scores(4, "ann, bob", 2) + ending)
+
+    expect send("ann", "start").starts_with("\n--- Round 1 of 2: mail for the village")
+    expect send("ann", "who")
+      == "Villagers (0 points): ann, bob\nWild snails (0 points)\nLettuce: ann\nRadish: bob\n"
+  })
+}
+
+test "three players may drop a team game for a wild one, but four may not" with scenarios {
+  with_host("", "feed the cat", () => {
+    join(four)
+    post_first_note()
+    _ = send("bob", "done")
+    _ = send("cy", "guess feed cat")
+    skip_output(four)
+    expect send("ann", "start wild")
+      == "! There are enough players to finish the team game first. Type: who\n"
+    expect send("bob", "who") == "Lettuce (3 points): ann, cy\nRadish (0 points): bob, di\n"
+
+    _ = send("di", "quit")
+    screens = [send("ann", "start wild"), receive("bob"), receive("cy")]
+    for shown in screens {
+      expect shown.contains("* The team game is dropped.\n\n--- Round 1 of 6: mail for the village")
+    }
+
+    expect screens[1].contains("You're the writer.")
+    expect "\n{send("cy", "who")}".starts_with(wild_scores(0, "ann, bob, cy", 0))
+  })
+}
+
+test "a wild game is dropped for a team game only once there are teams" with scenarios {
+  with_host("", "feed the cat", () => {
+    join(["ann", "bob", "cy"])
+    _ = send("ann", "start wild\nwrite x\ndone")
+    _ = send("bob", "guess feed cat")
+    expect send("bob", "start teams").starts_with("! Each team needs 2 players.")
+    expect send("bob", "start tame") == "! Type it like this: start wild   (or: start teams)\n"
+    expect send("bob", "look").contains(wild_scores(3, "ann, bob, cy", 0))
+
+    join(["di"])
+    screens = [send("ann", "start teams"), receive("bob"), receive("cy"), receive("di")]
+    for shown in screens {
+      expect shown.contains("* The wild game is dropped.\n\n--- Round 1 of 6: mail for Lettuce")
+      expect shown.count("dropped") == 1
+    }
+
+    expect screens.map(shown => shown.contains("You're a snail.")) == [false, true, false, true]
+    expect send("cy", "who") == "Lettuce (0 points): ann, cy\nRadish (0 points): bob, di\n"
+    _ = send("cy", "write puss\ndone")
+    expect send("bob", "done").contains("Still hungry: 3 snails")
+    delivery = receive("ann")
+    expect delivery.contains("1 | P U S S ") and not delivery.contains("~")
   })
 }

@@ -2,7 +2,7 @@
 import shared_state { SharedState, Table, Tx, Visitor }
 import tasks
 import ./command { Command }
-import ./game { Game }
+import ./game { Game, Kind }
 import ./screen
 
 const max_outbox_size = 64 << 10  // A player who falls further behind than this is disconnected.
@@ -40,7 +40,7 @@ pub fn Room.leave(edit self, edit tx: Tx, name: Str) {
 // A command that's refused fails with the reason, and so changes nothing.
 pub fn Room.run(edit self, edit tx: Tx, name: Str, typed: Command) {
   match typed {
-    :start => @change_game(edit tx, game => game.start_round(game.kind))
+    :start(kind) => @start(edit tx, kind else @game.kind)
     :move(move) => {
       before = @game.view(name)
       @change_game(edit tx, game => game.play(name, move))
@@ -49,7 +49,7 @@ pub fn Room.run(edit self, edit tx: Tx, name: Str, typed: Command) {
       if @game.view(name) == before { @show(edit tx, name) }
     }
     :look => @show(edit tx, name)
-    :who => @tell(edit tx, name, screen.teams(@game, @game.player(name).role))
+    :who => @tell(edit tx, name, screen.who(@game, @game.player(name).role))
     :switch => {
       @game.switch_team(name)
       @announce(edit tx, name, "switched to {@game.player(name).team.title}")
@@ -61,6 +61,15 @@ pub fn Room.run(edit self, edit tx: Tx, name: Str, typed: Command) {
       @outboxes.at_to_edit(name).is_last = true
     }
   }
+}
+
+fn Room.start(edit self, edit tx: Tx, kind: Kind) {
+  // If the start is refused, this is undone with the rest of the command, and is never sent.
+  if kind != @game.kind and @game.is_unfinished() {
+    @tell_everyone(edit tx, "* The {@game.kind.title} is dropped.")
+  }
+
+  @change_game(edit tx, game => game.start_round(kind))
 }
 
 fn Room.say(edit self, edit tx: Tx, name: Str, text: Str) {

@@ -45,7 +45,7 @@ fn World.act(edit self, name: Str, action: Action) {
     :come_or_go => return @room.leave(edit tx, name)
     :tick => return @room.tick(edit tx)
     :take_turn => return @take_turn()
-    :start => :start
+    :start => :start(none)
     :write => :move(:write(if knows_errand { @note } else { "dog okapi pig" }))
     :crawl => :move(:crawl([Square.numbered(0)]))
     :guess => :move(:guess("feed"))

@@ -2,7 +2,7 @@
 part proofs/screen
 
 import ./errand { Errand, Verdict }
-import ./game { Game, Team, min_team_size }
+import ./game { Game, Player, Team, min_team_size }
 import ./grid { Grid, picture }
 import ./round { Guess, Mail, Role, View }
 
@@ -10,8 +10,11 @@ pub const help = """
   A villager writes a note about a secret errand, without using the errand's own words. The other
   team are snails, and eat trails through it. The writer's teammates guess the errand from the
   remains, for {Verdict.right.points} points if they get all its key words, or {Verdict.partly_right.points} if they get some.
+  In a wild game, everyone is a villager, and the server's snails get the points that you miss.
 
-  start           begin the next round
+  start           begin the next round, of the kind last played
+  start teams     play team against team, with {min_team_size} or more on each
+  start wild      play together against wild snails, with {min_team_size} or more in all
   write TEXT      draft your note, where / starts a row and _ leaves a square blank
   crawl a1 b1 b2  send a snail along these squares
   done            post your note, or leave the rest of it uneaten
@@ -23,19 +26,50 @@ pub const help = """
   quit            leave
   """
 
-const lobby = "When each team has {min_team_size} players, type: start   (or: help, who, switch)"
+const lobby = """
+  When each team has {min_team_size} players, type: start   (or: help, who, switch)
+  Any {min_team_size} or more can play against wild snails. Type: start wild
+  """
 
-pub fn teams(game: Game, role: Role) -> Text {
-  turn = game.turn()
-  known = game.players.filter(player => not player.is_hidden(role, turn))
-  Team.all
-    .map(team => {
-      names = known.filter(player => player.team == team).map(player => player.name)
-      members = if names.is_empty() { "(nobody)" } else { names.sorted().join(", ") }
-      "{team.title} ({game.score(team).with_noun("point", "points")}): {members}"
-    })
-    .join("\n")
+// A wild game's players see the teams too, so that they can arrange a team game.
+pub fn who(game: Game, role: Role) -> Text {
+  scores = scoreboard(game, role)
+  if game.kind is :teams { return scores }
+  known = players_known_to(role, game)
+  "{scores}\n{Team.all.map(team => "{team.title}: {members(team, known)}").join("\n")}"
 }
+
+fn scoreboard(game: Game, role: Role) -> Text {
+  known = players_known_to(role, game)
+  match game.kind {
+    :teams => Team.all
+      .map(team => "{team.title} ({points(game.score(team))}): {members(team, known)}")
+      .join("\n")
+    :wild => """
+      Villagers ({points(game.village_score())}): {roster(known)}
+      Wild snails ({points(game.wild_snails_score())})
+      """
+  }
+}
+
+fn players_known_to(role: Role, game: Game) -> List<Player> {
+  turn = game.turn()
+  game.players.filter(player => not player.is_hidden(role, turn))
+}
+
+fn members(team: Team, players: [Player]) -> Text {
+  roster(players.filter(player => player.team == team))
+}
+
+fn roster(players: [Player]) -> Text {
+  if players.is_empty() {
+    "(nobody)"
+  } else {
+    players.map(player => player.name).sorted().join(", ")
+  }
+}
+
+fn points(count: Int) -> Text { count.with_noun("point", "points") }
 
 // How the game looks to one player.
 pub fn look(game: Game, name: Str, time_left: Duration) -> Text {
@@ -115,13 +149,14 @@ fn describe(view: View, game: Game, role: Role) -> List<Text> {
       "The mail has arrived! The errand has {key_words.with_noun("key word", "key words")}.",
       remains.draw(),
       if role is :guesser {
-        "Your team has one try. Type: guess THE ERRAND"
+        side = if game.kind is :wild { "The village" } else { "Your team" }
+        "{side} has one try. Type: guess THE ERRAND"
       } else {
         "Waiting for a guess from {names_of(:guesser, game)}."
       },
     ]
     :revealed(errand, mail, guess) =>
-      outcome(errand, mail, guess) + [teams(game, role), what_next(game)]
+      outcome(errand, mail, guess) + [scoreboard(game, role), what_next(game)]
   }
 }
 
@@ -145,12 +180,7 @@ fn outcome(errand: Errand, mail: Mail?, guess: Guess?) -> List<Text> {
   answer = "The errand was: {errand.text}"
   comparison = side_by_side(mail else return ["No note was written.", answer])
   Guess { text, verdict } = guess else return ["Nobody guessed.", answer, comparison]
-  [
-    "The guess was:  {text}",
-    answer,
-    "{remark(verdict)} {verdict.points.with_noun("point", "points")}.",
-    comparison,
-  ]
+  ["The guess was:  {text}", answer, "{remark(verdict)} {points(verdict.points)}.", comparison]
 }
 
 table remark(verdict: Verdict) -> Str {
@@ -177,6 +207,21 @@ fn what_next(game: Game) -> Text {
     return "{villagers.other().title} writes next. Type: start"
   }
 
+  if game.kind is :wild {
+    return "{wild_ending(game)} For a new game, type: start wild   (or: start teams)"
+  }
+
   ending = if game.leader() is some(team) { "{team.title} wins!" } else { "It's a draw!" }
   "{ending} For a new game, type: start"
+}
+
+fn wild_ending(game: Game) -> Str {
+  lead = game.village_score() - game.wild_snails_score()
+  if lead > 0 {
+    "The villagers win!"
+  } else if lead < 0 {
+    "The wild snails win!"
+  } else {
+    "It's a draw!"
+  }
 }

@@ -14,7 +14,7 @@ pub proof fn screens_keep_secrets(one: Game, other: Game, name: Str, time_left: 
     screen.look(one, name, time_left) == screen.look(other, name, time_left)
   }
 
-  claim screen.teams(one, one.player(name).role) == screen.teams(other, other.player(name).role)
+  claim screen.who(one, one.player(name).role) == screen.who(other, other.player(name).role)
 }
 
 // A move is accepted in both games, or refused for just the same reason.
