@@ -183,6 +183,7 @@ pub fn Game.view(self, name: Str) -> View? {
   claim if result is some(:revealed(_, some(mail), _)) {
     @round is some(current)
       and current.page() == mail.original
+      and current.trails() == mail.trails
       and are_remains(mail.remains, mail.original, current.trails())
   }
 

@@ -486,6 +486,10 @@ fn wild_scores(villagers: Int, names: Str, snail_points: Int) -> Text {
   "\nVillagers ({villagers} points): {names}\nWild snails ({snail_points} points)\n"
 }
 
+fn listed_trails(shown: Str) -> Text {
+  shown.lines().filter(line => line.starts_with("Snail")).join("\n")
+}
+
 test "the lobby, help and the refusal for short teams offer a wild game" with scenarios {
   with_server(() => {
     connect(["ann"])
@@ -519,7 +523,9 @@ test "two players play a whole wild game, and start another" with scenarios {
       """
 
     expect send("bob", "crawl a2") == "! It isn't your turn to do that. Type: look\n"
-    expect send("bob", "guess feed cat").contains(wild_scores(3, "ann, bob", 0))
+    shown = send("bob", "guess feed cat")
+    expect shown.ends_with(wild_scores(3, "ann, bob", 0) + "For the next round, type: start\n")
+    expect listed_trails(shown) is "Snail 1: a1 b1 c1 d1" | "Snail 1: d1 c1 b1 a1"
 
     expect send("bob", "start").contains("You're the writer.")
     _ = send("bob", "write meow\ndone")
@@ -576,5 +582,53 @@ test "a wild game is dropped for a team game only once there are teams" with sce
     expect send("bob", "done").contains("Still hungry: 3 snails")
     delivery = receive("ann")
     expect delivery.contains("1 | P U S S ") and not delivery.contains("~")
+  })
+}
+
+// Returns the delivery and the reveal, as the guesser sees them.
+fn play_wild_round(writer: Str, guesser: Str, note: Str) -> (Text, Text) {
+  skip_output([guesser])
+  _ = send(writer, "start wild\nwrite {note}\ndone")
+  (receive(guesser), send(guesser, "guess feed cat"))
+}
+
+test "wild snails vary from round to round, and from one start of the server to the next"
+    with scenarios {
+  with_host("--snails 1", "feed the cat", () => {
+    var histories = Set<List<Bool>>()
+    for _ in 0..2 {
+      join(["ann", "bob"])
+      var history = List<Bool>()
+      for number in 0..24 {
+        (delivery, shown) = play_wild_round(four[number % 2], four[1 - number % 2], "p___s")
+        has_kept_s = delivery.contains("1 | ~ ~ ~ ~ S   ")
+        expect has_kept_s or delivery.contains("1 | P ~ ~ ~ ~   ")
+        expect listed_trails(shown)
+          == if has_kept_s { "Snail 1: a1 b1 c1 d1" } else { "Snail 1: e1 d1 c1 b1" }
+        history.push(has_kept_s)
+      }
+
+      expect history.has(true) and history.has(false)
+      histories.add(history)
+      scenarios.kill()
+      for player in ["ann", "bob"] { close(player) }
+      scenarios.start([])
+    }
+
+    expect histories.size == 2
+  })
+}
+
+test "the reveal lists just the snails that ate, in order" with scenarios {
+  with_host("", "feed the cat", () => {
+    join(["ann", "bob"])
+    expect listed_trails(play_wild_round("ann", "bob", "x").1) == "Snail 1: a1"
+
+    (delivery, shown) = play_wild_round("bob", "ann", "_")
+    expect delivery.count(" |                     |") == 4 and listed_trails(shown) == ""
+
+    expect listed_trails(
+      play_wild_round("ann", "bob", "p___s").1
+    ) is "Snail 1: a1 b1 c1 d1\nSnail 2: e1" | "Snail 1: e1 d1 c1 b1\nSnail 2: a1"
   })
 }

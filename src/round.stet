@@ -179,7 +179,7 @@ pub fn Round.end_turn(edit self) {
   }
 }
 
-pub data Mail { original: Grid, remains: Grid }
+pub data Mail { original: Grid, remains: Grid, trails: List<List<Square>> }
 
 // All that one role may see of a round.
 pub type View =
@@ -207,14 +207,15 @@ pub fn Round.view(self, role: Role) -> View {
     @page() is some(page) and are_remains(remains, page, @trails())
   }
 
-  // The reveal has the note as it was written, beside the same remains.
+  // The reveal has the note as it was written, beside the same remains and the trails that left
+  // them.
   claim (result is :revealed(_, _, _)) == (@stage is :over)
   claim if result is :revealed(errand, mail, guess) {
     errand == @errand and guess == @guess and mail?.original == @page()
   }
 
   claim if result is :revealed(_, some(mail), _) {
-    are_remains(mail.remains, mail.original, @trails())
+    mail.trails == @trails() and are_remains(mail.remains, mail.original, @trails())
   }
 
   // The writer and the snails work on that same note.
@@ -231,7 +232,12 @@ pub fn Round.view(self, role: Role) -> View {
     (:nibbling, :guesser | :onlooker) => :awaiting_delivery
     (:guessing, _) => :delivered(@remains(), @errand.key_word_count())
     (:over, _) => {
-      mail = @note.map(written => Mail { original: written.page, remains: @remains() })
+      mail = @note.map(written => Mail {
+        original: written.page,
+        remains: @remains(),
+        trails: @snails.trails,
+      })
+
       :revealed(@errand, mail, @guess)
     }
   }

@@ -25,7 +25,7 @@ test "the remains are delivered, and after the guess the original is shown" {
 
   guess = Guess { text: "feed fish", verdict: :partly_right }
   expect round_at(:over).view(each(Role.all))
-    == :revealed(chore(), Mail { original, remains }, guess)
+    == :revealed(chore(), Mail { original, remains, trails: [corner] }, guess)
 }
 
 test "a refused note leaves the earlier draft, which only the writer sees" {

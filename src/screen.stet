@@ -3,7 +3,7 @@ part proofs/screen
 
 import ./errand { Errand, Verdict }
 import ./game { Game, Player, Team, min_team_size }
-import ./grid { Grid, picture }
+import ./grid { Grid, Square, picture }
 import ./round { Guess, Mail, Role, View }
 
 pub const help = """
@@ -155,8 +155,15 @@ fn describe(view: View, game: Game, role: Role) -> List<Text> {
         "Waiting for a guess from {names_of(:guesser, game)}."
       },
     ]
-    :revealed(errand, mail, guess) =>
-      outcome(errand, mail, guess) + [scoreboard(game, role), what_next(game)]
+    :revealed(errand, mail, guess) => {
+      trails = if game.kind is :wild and mail is some(eaten) {
+        trail_lines(eaten.trails)
+      } else {
+        []
+      }
+
+      outcome(errand, mail, guess) + trails + [scoreboard(game, role), what_next(game)]
+    }
   }
 }
 
@@ -200,6 +207,14 @@ fn side_by_side(mail: Mail) -> Text {
 }
 
 fn beside(left: Str, right: Str) -> Text { left.pad_end(30) + right }
+
+fn trail_lines(trails: [List<Square>]) -> List<Text> {
+  List.filled_by(trails.size, index => trail_line(index + 1, trails[index]))
+}
+
+fn trail_line(number: Int, trail: [Square]) -> Text {
+  "Snail {number}: {trail.map(square => "{square}").join(" ")}"
+}
 
 fn what_next(game: Game) -> Text {
   if not game.is_over() {
