@@ -19,6 +19,10 @@ fn send(player: Str, line: Str) -> Text {
 
 fn receive(player: Str) -> Text { write_bytes(player, "", 200ms).bytes().utf8_lossy() }
 
+fn wait_for_text(player: Str, text: Str) -> Text {
+  write_bytes_until(player, "", 1m, reply => reply.bytes().contains(text)).bytes().utf8_lossy()
+}
+
 fn skip_output(players: [Str]) {
   for player in players { _ = receive(player) }
 }
@@ -630,5 +634,89 @@ test "the reveal lists just the snails that ate, in order" with scenarios {
     expect listed_trails(
       play_wild_round("ann", "bob", "p___s").1
     ) is "Snail 1: a1 b1 c1 d1\nSnail 2: e1" | "Snail 1: e1 d1 c1 b1\nSnail 2: a1"
+  })
+}
+
+test "the clock posts a wild note, and the guessers then get a full turn" with scenarios {
+  with_host("--turns 1 --time 2s", "feed the cat", () => {
+    join(["ann", "bob"])
+    _ = send("ann", "start wild")
+    wait(3s)
+    expect receive("ann").contains(wild_scores(0, "ann, bob", 3))
+
+    _ = send("bob", "start\nwrite x")
+    delivery = wait_for_text("ann", "Type: guess")
+    expect delivery.contains(", 2s left ---\nThe mail has arrived!")
+      and delivery.contains("1 | ~  ")
+
+    since = checkpoint()
+    shown = wait_for_text("ann", "Nobody guessed.")
+    expect 2000 <= checkpoint().at - since.at <= 3000
+    expect shown.contains("Snail 1: a1" + wild_scores(0, "ann, bob", 6) + "The wild snails win!")
+  })
+}
+
+test "a wild round goes on without its writer, and a newcomer waits for the next" with scenarios {
+  with_host("", "feed the cat", () => {
+    join(["ann", "bob", "cy"])
+    _ = send("ann", "start wild")
+    skip_output(["bob", "cy"])
+    expect send("ann", "say cat") == "! The writer has to keep quiet until the round is over.\n"
+    _ = send("bob", "say ready?")
+    expect receive("cy") == "<bob to the guessers> ready?\n"
+    expect receive("ann") == ""
+
+    _ = send("ann", "write x")
+    close("ann")
+    for guesser in ["bob", "cy"] { expect receive(guesser).contains("1 | ~  ") }
+
+    join(["di"])
+    for guesser in ["bob", "cy"] {
+      expect send(guesser, "who")
+        == "Villagers (0 points): bob, cy\nWild snails (0 points)\nLettuce: cy\nRadish: bob\n"
+    }
+
+    expect send("di", "guess feed cat") == "! It isn't your turn to do that. Type: look\n"
+    expect send("cy", "guess walk dog").contains(wild_scores(0, "bob, cy, di", 3))
+    for writer in ["bob", "cy", "di"] {
+      expect send(writer, "start").ends_with("Type: write YOUR NOTE\n")
+      wait(122s)
+    }
+  })
+}
+
+test "a wild game that loses its only guesser waits for another, and keeps its score"
+    with scenarios {
+  with_server(() => {
+    join(["ann", "bob"])
+    _ = send("ann", "start wild\nwrite x\ndone")
+    close("bob")
+    expect receive("ann").contains(wild_scores(0, "ann", 3))
+    expect send("ann", "start") == "! A wild game needs 2 players.\n"
+
+    join(["bob"])
+    expect send("ann", "start").contains("Round 2 of 2: mail for the village")
+    expect "\n{send("ann", "who")}".starts_with(wild_scores(0, "ann, bob", 3))
+    _ = send("ann", "write x\ndone")
+    expect send("bob", "guess feed cat").contains(wild_scores(3, "ann, bob", 3) + "It's a draw!")
+
+    // A game that's over isn't said to be dropped.
+    join(["cy", "di"])
+    expect send("di", "start teams").starts_with("\n--- Round 1 of 2: mail for Lettuce")
+  })
+}
+
+test "of those who start different kinds at once, one gets their game" with scenarios {
+  with_server(() => {
+    join(four)
+    _ = play_wild_round("ann", "bob", "x")
+    skip_output(four)
+    starts = [("ann", "start wild"), ("bob", "start teams"), ("cy", "start")]
+    replies = simulate(only: [], () => tasks.map(starts, ((player, line)) => send(player, line)))
+    expect replies.count(reply => reply.contains("! Wait until this round is over.")) == 2
+
+    shown = receive("di")
+    expect shown.count("--- Round") == 1
+    expect shown.contains("* The wild game is dropped.") == shown.contains("mail for Lettuce")
   })
 }
