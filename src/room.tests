@@ -9,6 +9,8 @@ type Person = ann | bob | cy | di | eve
 type Action =
   | come_or_go
   | start
+  | start_teams
+  | start_wild
   | write
   | crawl
   | guess
@@ -21,13 +23,14 @@ type Action =
   | tick
   | take_turn
 
-// A room whose errand is to feed `animal`, and whose writers always write `note`.
-type World { room: Room, animal: Text, note: Text }
+// A room whose errand is to feed `animal`, and whose writers always write `note`. When they take
+// turns, they play this `kind` of game.
+type World { room: Room, animal: Text, note: Text, kind: Kind }
 
-fn World.new(animal: Str, note: Str) -> World {
+fn World.new(animal: Str, note: Str, kind: Kind = :teams, seed: u64 = 0) -> World {
   rules = Rules { turns: 1, snail_count: 2, appetite: 2, turn_time: 1s }
-  room = Room { game: Game(rules, deck.parse("feed the {animal}", 0), 0) }
-  var world = World { room, animal, note }
+  room = Room { game: Game(rules, deck.parse("feed the {animal}", 0), seed) }
+  var world = World { room, animal, note, kind }
   for person in Person.all { world.act(person.name, :come_or_go) }
   world
 }
@@ -46,6 +49,8 @@ fn World.act(edit self, name: Str, action: Action) {
     :tick => return @room.tick(edit tx)
     :take_turn => return @take_turn()
     :start => :start(none)
+    :start_teams => :start(:teams)
+    :start_wild => :start(:wild)
     :write => :move(:write(if knows_errand { @note } else { "dog okapi pig" }))
     :crawl => :move(:crawl([Square.numbered(0)]))
     :guess => :move(:guess("feed"))
@@ -67,7 +72,10 @@ fn World.take_turn(edit self) {
   player = @room.game.players.first_where(player => turn is none or turn == player.role)
     else panic("the game is waiting for nobody")
   name = copy player.name
-  if turn is none { return @act(name, :start) }
+  if turn is none {
+    return @act(name, if @kind is :wild { :start_wild } else { :start_teams })
+  }
+
   for action in [Action.write, :crawl, :guess, :done] { @act(name, action) }
 }
 
@@ -80,7 +88,7 @@ fn with_warm_up(steps: [(Person, Action)]) -> List<(Person, Action)> {
 test "whatever players do, the game never sticks, screens keep up and guessers learn no secret" (
   steps: List<(Person, Action)>,
 ) {
-  var world = World("okapi", "zebra")
+  var world = World("okapi", "zebra", each(Kind.all))
   for (person, action) in with_warm_up(steps) {
     before = copy world.room.game
     world.act(person.name, action)
@@ -99,13 +107,16 @@ test "whatever players do, the game never sticks, screens keep up and guessers l
       if player.role is :writer | :snail or turn is none { continue }
       expect not text.lower_ascii().contains("okapi")
       expect turn == :guesser or not text.contains("E B R A")
+      expect not text.contains("Snail 1")
     }
   }
 }
 
-// The notes differ only in a1, which is the square that these snails eat.
-fn expect_same_lines_in_two_worlds(steps: [(Person, Action)]) {
-  var one = World("okapi", "zebra"), other = World("hippopotamuses", "debra")
+// The notes differ only in a1, which players' snails always eat, and wild ones sometimes do.
+fn expect_same_lines_in_two_worlds(steps: [(Person, Action)], seed: u64 = 0) {
+  kind = each(Kind.all)
+  var one = World("okapi", "zebra", kind, seed)
+  var other = World("hippopotamuses", "debra", kind, seed)
   for (person, action) in steps {
     one.act(person.name, action)
     other.act(person.name, action)
@@ -116,7 +127,7 @@ fn expect_same_lines_in_two_worlds(steps: [(Person, Action)]) {
       sent = (one.room.take_outbox(player.name), other.room.take_outbox(player.name))
       if player.role is :writer | :snail or game.turn() is none { continue }
       if game.view(player.name) is some(:delivered(remains, _)) and remains.marks[0] == 'Z' {
-        expect sent.0.text.replace("1 | Z E", "1 | D E") == sent.1.text
+        expect sent.0.text.replace("1 | Z ", "1 | D ") == sent.1.text
       } else {
         expect sent.0 == sent.1
       }
@@ -126,8 +137,9 @@ fn expect_same_lines_in_two_worlds(steps: [(Person, Action)]) {
 
 test "guessers and onlookers are sent the same lines, whatever the errand and the note" (
   steps: List<(Person, Action)>,
+  seed: u64,
 ) {
-  expect_same_lines_in_two_worlds(with_warm_up(steps))
+  expect_same_lines_in_two_worlds(with_warm_up(steps), seed)
 }
 
 test "no one action, by any role in any turn, tells a guesser or an onlooker a secret" {
@@ -140,7 +152,8 @@ test "no one action, by any role in any turn, tells a guesser or an onlooker a s
 test "guessers are sent the same lines, whatever a newcomer to the round is called or does" (
   steps: List<(Person?, Action)>,
 ) {
-  var visited = World("okapi", "zebra"), quiet = World("okapi", "zebra")
+  kind = each(Kind.all)
+  var visited = World("okapi", "zebra", kind), quiet = World("okapi", "zebra", kind)
   for _ in 0..=Sim.below(3) {
     visited.take_turn()
     quiet.take_turn()
@@ -159,6 +172,28 @@ test "guessers are sent the same lines, whatever a newcomer to the round is call
       if player.role is not :guesser { continue }
       expect visited.room.take_outbox(player.name) == quiet.room.take_outbox(player.name)
     }
+  }
+}
+
+// Reads a side's points off the screen.
+fn points_of(side: Str, shown: Str) -> Int {
+  shown.cut_text("{side} (").1?.cut(' ').0.to_int() else panic("no points for {side} in: {shown}")
+}
+
+test "whatever players do, a wild game's scores add up to 3 for each round that has ended" (
+  steps: List<(Person, Action)>,
+) {
+  var world = World("okapi", "zebra", :wild), ended = 0
+  for (person, action) in with_warm_up(steps) {
+    was_playing = world.room.game.turn() is not none
+    world.act(person.name, action)
+    game = copy world.room.game
+    if was_playing and game.turn() is none { ended += 1 }
+    if game.turn() is not none and game.round_number == 1 { ended = 0 }
+    if game.kind is :teams { continue }
+
+    shown = screen.who(game, :guesser)
+    expect points_of("Villagers", shown) + points_of("Wild snails", shown) == 3 * ended
   }
 }
 
@@ -216,6 +251,24 @@ test "every surviving letter goes from the typed line to the same square of each
     shown = world.room.take_outbox(person.name).text
     expect read_grid(shown, 0) == written and read_grid(shown, 30).bytes == remains
   }
+}
+
+test "wild snails eat just the squares that the reveal lists" (written: List<Square>, seed: u64) {
+  var typed = List.filled(40, u8('_'))
+  for square in written { typed[square.index()] = 'X' }
+  var world = World("okapi", typed.utf8_lossy(), :wild, seed)
+  for _ in 0..2 { world.take_turn() }
+  delivery = world.room.take_outbox("bob").text
+  world.take_turn()
+  shown = world.room.take_outbox("bob").text
+
+  var remains = typed.replace("_", " ")
+  for index, line in shown.lines().filter(each => each.starts_with("Snail")) {
+    names = line.strip_prefix("Snail {index + 1}: ") else panic("out of order: {line}")
+    for name in names.words() { remains[10 * (name[1] - '1') + (name[0] - 'a')] = '~' }
+  }
+
+  expect read_grid(delivery, 0).bytes == remains and read_grid(shown, 30).bytes == remains
 }
 
 test "talk reaches all who may hear it" {
