@@ -54,6 +54,7 @@ pub type Game {
   claim if @kind is :teams { @writers_teams.count_of(:lettuce) == (@round_number + 1) / 2 }
   claim if @kind is :teams { @writers_teams.count_of(:radish) == @round_number / 2 }
   claim if @round is some(current) { current.has_snails(@rules.snail_count, @rules.appetite) }
+  claim if @round is some(current) { current.is_wild() == (@kind is :wild) }
 
   // While a round lasts, it has one writer at most, and nobody plays for the other side.
   claim if @round?.turn() is not none {
@@ -67,6 +68,7 @@ pub type Game {
   // The exceptions say for themselves what they may change.
   claim every method except [play, start_round, leave, reset] { @scores == old @scores }
   claim every method except [start_round, leave, reset] { @round_number == old @round_number }
+  claim every method except [start_round, leave, reset] { @kind == old @kind }
   claim every method except [play, start_round, leave, reset] { has_same_mail(@round, old @round) }
 
   // Nobody gets a part in a round that's under way, since they might know its errand.
@@ -346,9 +348,11 @@ pub fn Game.play(edit self, name: Str, move: Move) {
     }
   }
 
-  // No other move touches the note or the trails.
+  // No other move touches the note or the trails, but for posting a note to wild snails.
   claim move is :write(_) or @round?.page() == (old @round)?.page()
-  claim move is :crawl(_) or @round?.trails() == (old @round)?.trails()
+  claim move is :crawl(_)
+    or (succeeds and move is :done and @kind is :wild)
+    or @round?.trails() == (old @round)?.trails()
 
   // The round gets the note and the trail just as they were given.
   claim if succeeds and move is :write(text) {
@@ -416,6 +420,8 @@ pub fn Game.time_out(edit self) {
 
 // The game doesn't wait for a role whose players have all left.
 fn Game.skip_empty_turns(edit self) {
+  claim if @players.any(player => (old self).turn() == player.role) { identical(self, old self) }
+
   edit current = @round else return
   while current.turn() is some(role) and not @players.any(player => player.role == role) {
     current.end_turn()

@@ -25,6 +25,12 @@ pub type Round {
   claim if @note is some(written) { written.errand == @errand }
   claim if @stage is :nibbling | :guessing { @note is not none }
   claim if @guess is not none { @stage is :over }
+  claim if @stage is :writing { @snails.trails.is_empty() }
+
+  // However a wild round's note was posted, its snails have eaten.
+  claim if @is_wild() and @stage is not :writing and @note is some(posted) {
+    @stage is not :nibbling and wild.has_foraged(@snails, posted.page)
+  }
 
   // A round only goes forward, and what was done in a turn stays as it is once that turn is over.
   claim every method {
@@ -58,6 +64,8 @@ pub Refusal is Shown {
 }
 
 pub fn Round.new(take errand: Errand, take snails: Snails, wild_rng: Rng? = none) -> Round {
+  proved require snails.trails.is_empty()
+
   Round { errand, snails, wild_rng }
 }
 

@@ -67,11 +67,11 @@ pub spec fn is_crossed(trails: [List<Square>], square: Square) -> Bool {
   any trail in trails { trail.has(square) }
 }
 
-spec fn is_connected(trail: [Square]) -> Bool {
+pub spec fn is_connected(trail: [Square]) -> Bool {
   every step in 1..trail.size { share_a_side(trail[step - 1], trail[step]) }
 }
 
-spec fn share_a_side(a: Square, b: Square) -> Bool {
+pub spec fn share_a_side(a: Square, b: Square) -> Bool {
   (a.row == b.row and (a.column == b.column + 1 or b.column == a.column + 1))
     or (a.column == b.column and (a.row == b.row + 1 or b.row == a.row + 1))
 }
