@@ -55,6 +55,9 @@ pub type Game {
   claim if @kind is :teams { @writers_teams.count_of(:radish) == @round_number / 2 }
   claim if @round is some(current) { current.has_snails(@rules.snail_count, @rules.appetite) }
   claim if @round is some(current) { current.is_wild() == (@kind is :wild) }
+  claim if @kind is :wild {
+    0 <= @scores.village <= 3 * rounds_ended(@round_number, @round)
+  }
 
   // While a round lasts, it has one writer at most, and nobody plays for the other side.
   claim if @round?.turn() is not none {
@@ -77,6 +80,10 @@ pub type Game {
       every player in @players { player.role is :onlooker or (old @players).has(player) }
     }
   }
+
+spec fn rounds_ended(started: Int, latest: Round?) -> Int {
+  if latest is some(current) and current.turn() is not none { started - 1 } else { started }
+}
 
 spec fn has_same_mail(later: Round?, earlier: Round?) -> Bool {
   if earlier is some(before) {
@@ -138,6 +145,10 @@ pub fn Game.village_score(self) -> Int { @scores.village }
 
 // The snails get the rest of each round's points, however it ended, so theirs needn't be stored.
 pub fn Game.wild_snails_score(self) -> Int {
+  claim if @kind is :wild {
+    result >= 0 and result + @village_score() == 3 * rounds_ended(@round_number, @round)
+  }
+
   finished_rounds = if @turn() is none { @round_number } else { @round_number - 1 }
   finished_rounds * Verdict.right.points - @village_score()
 }
@@ -247,6 +258,7 @@ pub fn Game.leave(edit self, name: Str) {
   claim @players == (old @players).filter(player => player.name != name)
   claim @players.is_empty() or (@scores == old @scores and @round_number == old @round_number)
   claim @players.is_empty() or has_same_mail(@round, old @round)
+  claim @kind == if @players.is_empty() { Kind.teams } else { old @kind }
 
   // A turn isn't taken from those who stay.
   claim if @players.any(player => (old self).turn() == player.role) { @turn() == (old self).turn() }
@@ -266,6 +278,7 @@ pub fn Game.start_round(edit self, kind: Kind) {
   spec is_new_game = kind != (old @kind) or (old self).is_over()
   claim succeeds == (old self).may_start(kind)
   claim if fails { identical(self, old self) }
+  claim if succeeds { @kind == kind and @turn() == :writer }
   claim if succeeds {
     @round is some(current) and current.page() is none and current.trails().is_empty()
   }
@@ -283,6 +296,15 @@ pub fn Game.start_round(edit self, kind: Kind) {
 
   claim if succeeds and kind is :teams {
     every player in @players { (player.role is :snail) == (player.team != @village_team()) }
+  }
+
+  // In a wild game, whoever has waited longest writes and goes to the back. Everyone else guesses.
+  claim if succeeds and kind is :wild {
+    @players.size == (old @players).size
+      and @players.last() == Player { ..(old @players)[0], role: :writer }
+      and every at in 1..@players.size {
+        @players[at - 1] == Player { ..(old @players)[at], role: :guesser }
+      }
   }
 
   @check_start(kind)
