@@ -1,5 +1,5 @@
-// Plays a round on the built server, with the largest list, room, lines and snails that it allows.
-// Its path is in PROGRAM, and a free port is in PORT.
+// Plays each kind of round on the built server, with the largest list, room, lines and snails that
+// it allows. Its path is in PROGRAM, and a free port is in PORT.
 import exec
 import io
 import net
@@ -17,8 +17,19 @@ fn read_until(player: net.Conn, wanted: Str, times: Int = 1) -> Text {
   text
 }
 
-fn play_round(writer: net.Conn, snail: net.Conn, guesser: net.Conn) {
-  writer.add("start\nwrite {"z".repeat(40)}\ndone\n".bytes)
+fn play_wild_round(players: [net.Conn]) {
+  players[0].add("start wild\nwrite {"z".repeat(40)}\ndone\n".bytes)
+  delivery = read_until(players[1], "Type: guess")
+  if delivery.count("~") != 40 { panic("wrong remains: {delivery}") }
+
+  players[1].add("guess cow\n".bytes)
+  for player in players { _ = read_until(player, "Wild snails (3 points)") }
+  for player in players { player.add("who\n".bytes) }
+  for player in players { _ = read_until(player, "Radish: p1, ") }
+}
+
+fn play_team_round(writer: net.Conn, snail: net.Conn, guesser: net.Conn) {
+  writer.add("start teams\nwrite {"z".repeat(40)}\ndone\n".bytes)
   _ = read_until(snail, "Still hungry: 40 snails")
   snail.add("crawl {"a1 b1 ".repeat(20)}\n".repeat(40).bytes)
   delivery = read_until(guesser, "Type: guess")
@@ -67,7 +78,8 @@ fn main() {
 
   for player in players { player.add("say {"x".repeat(508)}\n".bytes) }
   for player in players { _ = read_until(player, "x\n", times: 100) }
-  play_round(players[0], players[1], players[2])
+  play_wild_round(players)
+  play_team_round(players[2], players[1], players[0])
 
   // On Windows, :term is a kill.
   stopped = exec.stop(server, :term, 10s)
