@@ -47,7 +47,7 @@
 - Newcomers join the smaller team, and a team's writers take turns. A game can end in a draw, and
   it's forgotten when the last player leaves.
 - Plain `start` means the kind of game last played, or a team game in a room that's new or has
-  emptied. The word after it is `wild` or `teams`, in either case, and any other is refused.
+  emptied. The word after it is `wild` or `teams`, in capitals or not, and any other is refused.
 - A game is unfinished from its first round's start to its last round's end. Starting the other kind
   drops it, and everyone is told. No start is accepted in a round, and a refused one changes nothing.
 - `start wild` is refused while a team game is unfinished and four or more are in the room, even if

@@ -1,7 +1,8 @@
 # Snails Ate the Mail
 
 A word game where one team writes a message to survive nibbling, and the other chooses which
-letters to eat. It's a TCP server for 4 to 100 players, who need only a line-by-line client.
+letters to eat. It's a TCP server for 2 to 100 players, who need only a line-by-line client. Teams
+take four, but two can play together against wild snails.
 
 ```
 The guess was:  feed my cat
@@ -28,7 +29,7 @@ and nothing is encrypted or saved.
 | Option | Default | Meaning |
 |-|-|-|
 | `--errands FILE` | errands.txt, built in | Your list, with one errand on each line. A line that starts with `#` is skipped |
-| `--turns N` | 3 | How many times each team plays the villagers |
+| `--turns N` | 3 | How many times each team plays the villagers. A game of either kind has twice as many rounds |
 | `--snails N` | 3 | How many trails cross each note |
 | `--appetite N` | 4 | The most squares in one trail |
 | `--time TIME` | `2m` | How long players have to write, to crawl and to guess |
@@ -36,7 +37,7 @@ and nothing is encrypted or saved.
 ## Playing
 
 Connect with any line client, such as nc or telnet, and give a name. You join team Lettuce or team
-Radish. When each has two players, anyone can type `start` to begin a round.
+Radish. When each has two players, anyone can type `start teams` to begin a round.
 
 1. One villager gets a secret errand, and drafts a note without the errand's own words:
    `write puss wants fish`. A `/` starts a row and `_` leaves a square blank. `done` posts it.
@@ -49,6 +50,25 @@ Radish. When each has two players, anyone can type `start` to begin a round.
 
 The other commands are `say TEXT`, `look`, `who`, `switch`, `help` and `quit`.
 
+## The wild game
+
+`start wild` needs just two players, on any teams. Everyone is a villager, and the server crawls the
+snails.
+
+1. Whoever has waited longest, since joining or last writing, writes the note.
+2. As soon as it's posted, the snails eat, one after another. Food is any uneaten square that isn't
+   blank. A snail starts on food, and each step takes it along a shortest way to the nearest food.
+   Its start and its ties are drawn at random. Blank and slimed squares count against its appetite,
+   and it stops only when that's used up or no food is left.
+3. Everyone else gets the remains, and one try between them. The villagers earn 3, 1 or 0 points,
+   and the snails get the rest of the 3. With no note or no guess, they get all 3.
+4. The reveal lists each trail, as in `Snail 1: b1 b2 c2`.
+
+Plain `start` means the kind last played, or a team game in a room that's new or has emptied.
+Starting the other kind drops an unfinished game and its points. But `start wild` is refused while a
+team game is unfinished and four or more are in the room. In a wild game, `who` lists the teams
+below the score, so that you can arrange a team game.
+
 ## What's proved, and what's tested
 
 Proved, for every input, of each call that doesn't panic:
@@ -60,28 +80,40 @@ Proved, for every input, of each call that doesn't panic:
 - **Trails.** A round has the game's number of snails and their appetite. In the snails' turn, a
   trail is accepted exactly when a snail is still hungry, the trail has at least one square and fits
   its appetite, and each square shares a side with the one before.
+- **Wild snails.** However a wild round's note is posted, its snails have eaten before anyone can
+  move again. Their trails keep to the rule above. Each starts on food, takes every step toward the
+  nearest food, and stops short of its appetite only if no food is left. None stays home while there
+  is food.
 - **Positions.** Each character of a note lands on the square that wrapping gives it, and a posted
-  note never changes. Only a crawl changes the trails. In the delivery and the reveal, each square
-  on a trail is slime, and every other holds just what was written there. A player's screen has
-  those grids as whole lines, with each mark under its column's letter, and the reveal has the
-  original beside the remains. A screen that's shown is queued whole for that player alone, unless
-  they've quit or are too far behind.
-- **Secrets.** While a round lasts, a guesser's or an onlooker's screen, the list of teams and the
-  refusal of any of their moves are the same whatever the errand and the note are, apart from the
-  remains and the number of key words once the mail arrives. Talk has an audience of just the
-  speaker's role, and the writer's is refused.
+  note never changes. Only a crawl, or posting a wild round's note, changes the trails. In the
+  delivery and the reveal, each square on a trail is slime, and every other holds just what was
+  written there. A player's screen has those grids as whole lines, with each mark under its column's
+  letter, and the reveal has the original beside the remains. A screen that's shown is queued whole
+  for that player alone, unless they've quit or are too far behind.
+- **Secrets.** While a round of either kind lasts, a guesser's or an onlooker's screen, the answer
+  to `who` and the refusal of any of their moves are the same whatever the errand, the note and the
+  trails are, apart from the remains and the number of key words once the mail arrives. Talk has an
+  audience of just the speaker's role, and the writer's is refused.
+- **Starting.** A start is accepted exactly when no round is under way, there are enough players for
+  its kind, and it wouldn't drop a team game with four or more in the room. A refused start leaves
+  the game as it was. A change of kind begins at round 1, with no points.
 - **Turns.** Only the writer can write, a snail crawl and a guesser guess, each in their turn, and a
-  guess ends the round. The writer and the guessers are on one team, and the snails on the other.
-  Nobody gets a part in a round that's under way, and a player who leaves doesn't end the turn of
-  those who stay. The teams alternate, and a game is over just when each has finished the game's
-  number of turns.
-- **Points.** A guess earns its team 3 points if it has all of the errand's key words, 1 if it has
-  some, and otherwise none. Nothing else changes the score, until a new game or an empty room
-  clears it.
+  guess ends the round. Nobody gets a part in a round that's under way, and a player who leaves
+  doesn't end the turn of those who stay. In a team game, the writer and the guessers are on one
+  team, and the snails on the other. The teams alternate, and the game is over just when each has
+  finished the game's number of turns. A wild game has twice that many rounds. In each, the first in
+  line writes and goes to the back, and everyone else guesses.
+- **Points.** A guess earns its side 3 points if it has all of the errand's key words, 1 if it has
+  some, and otherwise none. Nothing else changes the players' points, until a new game or an empty
+  room clears them. In a wild game, neither score is negative, and the two add up to 3 for each
+  finished round.
 
 The proofs start at a move that has been handed to the game, and stop at a player's queue of output.
 Only tested:
 - Reading a line into a command, and handing it to the game under the right name.
+- Which kind a plain `start` means, and telling everyone that a game was dropped.
+- That wild snails draw their starts and ties evenly, and afresh in each round.
+- Writing out a wild round's trails and scores, and naming the winner.
 - Reading the host's options and list, and dealing the errands.
 - That a screen is shown whenever it changes, that talk goes to its audience, and that each queue
   reaches its connection.
@@ -89,16 +121,16 @@ Only tested:
   all that guessers and onlookers are sent. Guessers' lines are also compared with and without a
   newcomer.
 - The one-line helpers that the claims share with the code, such as `Game.turn` and `Game.score`.
-- The words around the grids, the writers' order, the clock, picking a newcomer's team, moving on
-  at `done` or when players leave, players who act at once, and the limits.
+- The words around the grids, a team's order of writers, the clock, picking a newcomer's team,
+  moving on at `done` or when players leave, players who act at once, and the limits.
 
 Overflow and indexes are checked at run time. A panic in a command ends only that player's
 connection.
 
 ## The code
 
-In src/, `grid`, `errand`, `deck`, `note` and `snails` each hold one part of the rules. `round` and
-`game` put them in order. `command` reads what players type, `screen` words what they see, `room`
-decides who is told what, `talk` handles one connection, and `pace` limits its speed. `secrecy`
-proves that secrets are kept, and src/proofs/ has the other modules' lemmas. test/run.stet plays on
-the built server.
+In src/, `grid`, `errand`, `deck`, `note`, `snails` and `wild` each hold one part of the rules.
+`round` and `game` put them in order. `command` reads what players type, `screen` words what they
+see, `room` decides who is told what, `talk` handles one connection, and `pace` limits its speed.
+`secrecy` proves that secrets are kept, and src/proofs/ has the other modules' lemmas. test/run.stet
+plays on the built server.

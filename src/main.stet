@@ -12,11 +12,11 @@ import ./talk
 
 const max_list_size = 1 << 20
 
-// Hosts Snails Ate the Mail, a word game for two teams. Players connect with nc or telnet.
+// Hosts Snails Ate the Mail, a word game for two or more. Players connect with nc or telnet.
 data Options is cli.Cli {
   listen: net.Address,  // where players connect
   errands: cli.File?,  // your list of errands, one on each line, in place of the standard one
-  turns: game.Turns = 3,  // how many times each team plays the villagers
+  turns: game.Turns = 3,  // how many times each team writes; a wild game has twice as many rounds
   snails: snails.Count = 3,  // how many trails cross each note
   appetite: snails.Count = 4,  // the most squares in one trail
   time: game.TurnTime = 2m,  // how long players have to write, to crawl and to guess
