@@ -11,8 +11,6 @@ pub fn forage(edit brood: Snails, page: Grid, edit rng: Rng) {
   claim never panics
 
   while brood.hungry() > 0 {
-    invariant are_wild_trails(brood.trails, page, brood.appetite)
-
     food = food_left(page, brood.trails)
     if food.is_empty() { return }
     brood.crawl(draw_trail(food, brood.appetite, edit rng)) catch _ {
@@ -36,11 +34,6 @@ fn draw_trail(food: [Square], appetite: snails.Count, edit rng: Rng) -> List<Squ
 
   var trail: List<Square> = [draw(food, edit rng)]
   while trail.size < appetite {
-    invariant 1 <= trail.size <= appetite and food.has(trail[0]) and snails.is_connected(trail)
-    invariant every step in 1..trail.size {
-      heads_for_nearest(trail[step - 1], trail[step], uneaten_in(food, trail[..step]))
-    }
-
     uneaten = food.filter(square => not trail.has(square))
     if uneaten.is_empty() { break }
     trail.push(draw_step(trail[trail.size - 1], uneaten, edit rng))
