@@ -49,7 +49,8 @@
 - Plain `start` means the kind of game last played, or a team game in a room that's new or has
   emptied. The word after it is `wild` or `teams`, in capitals or not, and any other is refused.
 - A game is unfinished from its first round's start to its last round's end. Starting the other kind
-  drops it, and everyone is told. No start is accepted in a round, and a refused one changes nothing.
+  drops it, and everyone is told. No start is accepted in a round, and a refused one changes
+  nothing.
 - `start wild` is refused while a team game is unfinished and four or more are in the room, even if
   one team is short. They can `switch`.
 - A wild round's writer is whoever has waited longest, counted from when they joined or from the
@@ -57,10 +58,12 @@
 - A wild snail starts on random food. At each step it draws one of the nearest squares of food, and
   then one of the steps toward it. The draws tell nothing about the order of the errands.
 - No errand repeats until the whole list has been dealt. The list is at most 1 MiB. An errand is at
-  most 200 ASCII characters, with a key word and no digits. A bad list stops the server at its start.
+  most 200 ASCII characters, with a key word and no digits. A bad list stops the server at its
+  start.
 - A name is 1 to 16 letters or digits, shown in lower case. A minute's silence before giving one
   closes the connection.
 - Once 75 seats are taken, an Internet address that holds 50 of them gets no more.
 - A line is at most 512 bytes. A connection earns 5 lines a second from when it opens, and can save
-  up 20. Any more wait their turn. Names and blank lines count, as does each 512 bytes of a long one.
+  up 20. Any more wait their turn. Names and blank lines count, as does each 512 bytes of a long
+  one.
 - A player with over 64 KiB of output waiting is disconnected.

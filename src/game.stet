@@ -26,7 +26,7 @@ pub fn Team.other(self) -> Team {
 pub type Turns = Int where it >= 1
 pub type TurnTime = Duration where it >= 1s
 
-// `turns` is how many times each team plays the villagers. A wild game has as many rounds in all.
+// `turns` is how many times each team plays the villagers. A wild game has twice that many rounds.
 pub data Rules {
   turns: Turns,
   snail_count: snails.Count,
