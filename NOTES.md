@@ -1,9 +1,7 @@
 # Notes
 
 ## Open questions
-- **May the shape of wild slime be a hint?** It is one. A wild snail starts on food and heads for
-  more, so a guesser can work out that a lone slimed square wasn't blank, though not what it held.
-  "No more than in a team game" is taken to mean the remains and the number of key words.
+None.
 
 ## Rules that must always hold
 1. A note that contains one of the errand's words is refused, even if the word is split by spaces,
@@ -57,6 +55,8 @@
   start of the last round that they wrote, in either kind of game.
 - A wild snail starts on random food. At each step it draws one of the nearest squares of food, and
   then one of the steps toward it. The draws tell nothing about the order of the errands.
+- Guessers may work out what they can from the shape of wild slime, such as that a lone slimed
+  square wasn't blank.
 - No errand repeats until the whole list has been dealt. The list is at most 1 MiB. An errand is at
   most 200 ASCII characters, with a key word and no digits. A bad list stops the server at its
   start.
