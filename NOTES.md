@@ -1,7 +1,9 @@
 # Notes
 
 ## Open questions
-None.
+- **What becomes of a draft that holds one of the new errand's words at a `redeal`?** It's dropped,
+  and the writer alone is told. Keeping every draft would let DOG be posted for "walk the dog",
+  against rule 1. Refusing the redeal would let a writer probe for the next round's errand.
 
 ## Rules that must always hold
 1. A note that contains one of the errand's words is refused, even if the word is split by spaces,
@@ -17,6 +19,8 @@ None.
    to its end, both teams get the same number of turns.
 7. Wild snails never stop hungry while food is left, and eat just the squares that the reveal lists.
 8. In a wild game, the two scores add up to 3 for each finished round, however it ended.
+9. Only the writer can change a round's errand, once at most, and never after the note is posted.
+10. A redeal gives nobody more time or points, and a refused one changes nothing.
 
 ## Other rules
 - The host is whoever starts the server. One server holds one game at a time.
@@ -57,6 +61,10 @@ None.
   then one of the steps toward it. The draws tell nothing about the order of the errands.
 - Guessers may work out what they can from the shape of wild slime, such as that a lone slimed
   square wasn't blank.
+- A redeal takes the list's next errand, and the old one still counts as dealt. It's used up even if
+  the same errand comes up again. Only the new errand's words are then forbidden, or earn points.
+- Everyone is told of a redeal, onlookers too, and the writer and the snails get their screens
+  again. The draft stays as it is, unless the new errand forbids it.
 - No errand repeats until the whole list has been dealt. The list is at most 1 MiB. An errand is at
   most 200 ASCII characters, with a key word and no digits. A bad list stops the server at its
   start.
