@@ -102,7 +102,7 @@ spec fn is_on_own_side(player: Player, village_team: Team?) -> Bool {
   }
 }
 
-pub type Move = write(Text) | crawl(List<Square>) | guess(Text) | done
+pub type Move = write(Text) | redeal | crawl(List<Square>) | guess(Text) | done
 
 pub type Refusal =
   | round_under_way
@@ -371,7 +371,7 @@ pub fn Game.play(edit self, name: Str, move: Move) {
   }
 
   // No other move touches the note or the trails, but for posting a note to wild snails.
-  claim move is :write(_) or @round?.page() == (old @round)?.page()
+  claim move is :write(_) | :redeal or @round?.page() == (old @round)?.page()
   claim move is :crawl(_)
     or (succeeds and move is :done and @kind is :wild)
     or @round?.trails() == (old @round)?.trails()
@@ -405,6 +405,7 @@ pub fn Game.play(edit self, name: Str, move: Move) {
   edit current = @round else panic("a turn belongs to a round")
   match move {
     :write(text) => current.write(role, text)
+    :redeal => current.redeal(role, edit @deck)
     :crawl(trail) => current.crawl(role, trail)
     :done => current.finish(role)
     :guess(text) => {

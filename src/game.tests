@@ -200,3 +200,25 @@ test "the wild snails get all 3 points if the writer or the guessers are late or
 
   expect game.wild_scores() == (0, 3)
 }
+
+fn Game.errand_shown(self) -> Text {
+  some(:composing(errand, _)) = @view(@named(:writer)) else panic("nobody is writing")
+  errand.text
+}
+
+test "each round's writer may redeal, and takes just what the next round would have had" (
+  seed: u64,
+) {
+  var game = game_of_four(), list = deck.parse("bake\nmow\nsweep", seed)
+  game.deck = list
+  kind = each(Kind.all)
+  while not game.is_over() {
+    game.start_round(kind)
+    expect game.errand_shown() == list.deal().text
+    expect game.play(game.named(:guesser), :redeal) fails round.Refusal.not_your_turn
+    game.play(game.named(:writer), :redeal)
+    expect game.play(game.named(:writer), :redeal) fails round.Refusal.already_redealt
+    expect game.errand_shown() == list.deal().text
+    game.time_out()
+  }
+}

@@ -1,6 +1,7 @@
 // One note's journey: it's written, nibbled, guessed at and revealed. The round's secrets are
 // private to this module, and only leave it through `view`.
 import random { Rng }
+import ./deck { Deck }
 import ./errand { Errand, Verdict }
 import ./grid { Grid, Square, slime }
 import ./note { Note }
@@ -19,6 +20,7 @@ pub type Round {
   snails: Snails,
   wild_rng: Rng?,  // Wild snails draw their trails from this. It's none if players crawl them.
   stage: Stage = :writing,
+  has_redealt: Bool = false,
   note: Note? = none,
   guess: Guess? = none,
 }
@@ -34,13 +36,14 @@ pub type Round {
 
   // A round only goes forward, and what was done in a turn stays as it is once that turn is over.
   claim every method {
-    @errand == old @errand
-      and @is_wild() == (old self).is_wild()
+    @is_wild() == (old self).is_wild()
       and Int(@stage) >= Int(old @stage)
       and (old @stage is :writing or @note == old @note)
       and (old @stage == @mealtime() or @snails == old @snails)
       and (old @stage is :guessing or @guess == old @guess)
   }
+
+  claim every method except [redeal] { @errand == old @errand and @has_redealt == old @has_redealt }
 
   // What has been eaten stays eaten, and once there's a note, no side loses its turn.
   claim every method except [crawl] { @snails == old @snails or @has_met_wild_snails(old self) }
@@ -48,12 +51,19 @@ pub type Round {
     @note is none or Int(@stage) <= Int(old @stage) + 1 or (@is_wild() and @stage is :guessing)
   }
 
-pub type Refusal = not_your_turn | no_note | no_guess | guess_character | guess_size(key_words: Int)
+pub type Refusal =
+  | not_your_turn
+  | already_redealt
+  | no_note
+  | no_guess
+  | guess_character
+  | guess_size(key_words: Int)
 
 pub Refusal is Shown {
   fn text(self) -> Text {
     match self {
       :not_your_turn => "It isn't your turn to do that. Type: look"
+      :already_redealt => "You've already had a new errand this round."
       :no_note => "Write something first."
       :no_guess => "Make a guess first."
       :guess_character => "A guess may have A to Z, digits and plain punctuation, such as ' and \"."
@@ -123,6 +133,16 @@ pub fn Round.write(edit self, role: Role, text: Str) {
 
   if role is not :writer or @stage is not :writing { fail Refusal.not_your_turn }
   @note = Note(@errand, grid.lay_out(text))
+}
+
+// Replaces the errand with the deck's next. The draft stays, unless the new errand forbids it.
+pub fn Round.redeal(edit self, role: Role, edit deck: Deck) {
+  if role is not :writer or @stage is not :writing { fail Refusal.not_your_turn }
+  if @has_redealt { fail Refusal.already_redealt }
+  @has_redealt = true
+  @errand = deck.deal()
+  page = @note?.page else return
+  @note = some(Note(@errand, page)) catch _ { none }
 }
 
 pub fn Round.crawl(edit self, role: Role, trail: [Square]) {

@@ -62,8 +62,9 @@ test "a round with no note ends with the writer's turn" {
 
 test "nobody acts out of turn" {
   (stage, role) = (each(Stage.all), each(Role.all))
-  var round = round_at(stage)
+  var round = round_at(stage), spares = deck.parse("walk the dog", 0)
   if (stage, role) is not (:writing, :writer) {
+    expect round.redeal(role, edit spares) fails Refusal.not_your_turn
     expect round.write(role, each("hi", "cat", "~")) fails Refusal.not_your_turn
   }
 
@@ -101,4 +102,44 @@ test "wild snails have nothing to eat if no note was written" {
   var round = Round(chore(), Snails(2, 3), random.new(0))
   round.end_turn()
   expect round.view(:guesser) == :revealed(chore(), none, none)
+}
+
+fn Round.redeal_to(edit self, text: Str) {
+  var spares = deck.parse(text, 0)
+  @redeal(:writer, edit spares)
+}
+
+test "after a redeal, only the new errand's words are forbidden" {
+  var round = round_at(:writing)
+  round.redeal_to("walk the dog")
+  expect round.view(:snail) == :lurking(errand.parse("walk the dog"))
+  expect round.write(:writer, "dog") fails note.ForbiddenWord { .. }
+  round.write(:writer, "feed cat")
+}
+
+test "a redeal is used up even by the same errand, and is out of turn once the note is posted" {
+  var round = round_at(:writing)
+  round.redeal_to(each("walk the dog", "feed the cat"))
+  round.write(:writer, "x")
+  expect round.redeal_to("ring the bell") fails :already_redealt
+  round.finish(:writer)
+  expect round.redeal_to("ring the bell") fails :not_your_turn
+}
+
+test "a redeal keeps a draft that the new errand allows" {
+  var round = round_at(:writing)
+  draft = each("hurry", "_", "banana / __god")
+  round.write(:writer, draft)
+  round.redeal_to("walk a dog")
+  round.finish(:writer)
+  expect round.view(:snail) == :nibbling(errand.parse("walk a dog"), grid.lay_out(draft), 2)
+}
+
+test "a draft with one of the new errand's words can't be posted after a redeal" {
+  var round = round_at(:writing)
+  round.write(:writer, each("dog", "hotdogs", "d.o / g", "a pup"))
+  round.redeal_to("walk a dog")
+  expect round.finish(:writer) fails :no_note
+  round.end_turn()
+  expect round.view(:guesser) == :revealed(errand.parse("walk a dog"), none, none)
 }
