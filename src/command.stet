@@ -34,6 +34,7 @@ pub fn parse(line: [u8]) -> Command {
     "start" => :start(parse_kind(rest))
     "write" if rest.is_empty() => fail BadCommand.usage("write your note")
     "write" => :move(:write(rest))
+    "redeal" if rest.is_empty() => :move(:redeal)
     "crawl" => :move(:crawl(parse_trail(rest)))
     "guess" => :move(:guess(rest))
     "done" if rest.is_empty() => :move(:done)

@@ -11,6 +11,8 @@ expect parse("say \u{1b}[2J") fails :unprintable
 expect parse([0xff]) fails :unprintable
 expect parse("write  Fresh / loaf") == :move(:write("Fresh / loaf"))
 expect parse("write") fails :usage(_)
+expect parse(" Redeal ") == :move(:redeal)
+expect parse("redeal now") fails :unknown
 expect parse("crawl a1 z9") fails :bad_square("z9")
 expect parse("crawl A1,b1") == :move(:crawl([Square.numbered(0), Square.numbered(1)]))
 

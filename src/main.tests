@@ -720,3 +720,168 @@ test "of those who start different kinds at once, one gets their game" with scen
     expect shown.contains("* The wild game is dropped.") == shown.contains("mail for Lettuce")
   })
 }
+
+const two_errands = "feed the cat\nwalk the dog"
+const took_errand = "* ann took a new errand.\n"
+const out_of_turn = "! It isn't your turn to do that. Type: look\n"
+const second_try = "! You've already had a new errand this round.\n"
+
+// Has ann start a game on `two_errands`. Returns the errand that's dealt, and then the other.
+fn start_with_spare(players: [Str], kind: Str) -> (Text, Text) {
+  is_cat_first = send("ann", "start {kind}").contains("feed the cat")
+  skip_output(players)
+  if is_cat_first { ("feed the cat", "walk the dog") } else { ("walk the dog", "feed the cat") }
+}
+
+fn animal_in(chore: Str) -> Str { chore.trim_prefix("feed the ").trim_prefix("walk the ") }
+
+test "all are told of a redeal, but only the writer and the snails see the new errand"
+    with scenarios {
+  with_host("", two_errands, () => {
+    join(four)
+    (first, spare) = start_with_spare(four, "teams")
+    join(["eve"])
+    skip_output(four)
+    for shown in [send("ann", "redeal"), receive("bob"), receive("di")] {
+      expect shown.starts_with("{took_errand}\n--- Round 1") and shown.count("--- Round") == 1
+      expect shown.contains("errand: {spare}\n") and not shown.contains(first)
+    }
+
+    for player in ["cy", "eve"] { expect receive(player) == took_errand }
+
+    _ = send("ann", "write x\ndone")
+    _ = send("bob", "done")
+    shown = send("cy", "guess {spare.replace("the ", "")}")
+    expect shown.contains("The errand was: {spare}\n") and shown.contains("Lettuce (3 points)")
+  })
+}
+
+test "after a redeal, the old errand may be written and earns nothing" with scenarios {
+  with_host("", two_errands, () => {
+    join(four)
+    (first, _) = start_with_spare(four, "teams")
+    _ = send("ann", "redeal")
+    expect send("ann", "write {animal_in(first)}\ndone").contains("The note is in the mailbox.")
+    _ = send("bob", "done")
+    shown = send("cy", "guess {first.replace("the ", "")}")
+    expect shown.contains("best of that. 0 points.") and shown.contains("Lettuce (0 points)")
+  })
+}
+
+test "a draft outlasts a redeal, and can be posted" with scenarios {
+  with_host("", two_errands, () => {
+    join(["ann", "bob"])
+    (_, spare) = start_with_spare(["ann", "bob"], "wild")
+    _ = send("ann", "write hurry")
+    shown = send("ann", "redeal")
+    expect shown.starts_with("{took_errand}\n--- Round 1") and shown.contains("errand: {spare}\n")
+    expect shown.contains("1 | H U R R Y           |")
+
+    _ = send("ann", "done")
+    ending = send("bob", "guess {spare.replace("the ", "")}")
+    expect ending.contains("1 | H U R R Y ") and ending.contains(wild_scores(3, "ann, bob", 0))
+  })
+}
+
+test "a draft that the new errand forbids is dropped, and only the writer is told" with scenarios {
+  with_host("", two_errands, () => {
+    join(four)
+    (_, spare) = start_with_spare(four, each("teams", "wild"))
+    _ = send("ann", "write {animal_in(spare)}")
+    shown = send("ann", "redeal")
+    expect shown.starts_with(
+      "{took_errand}* Your draft had one of the new errand's words, so it's dropped.\n"
+    )
+    expect shown.ends_with("Type: write YOUR NOTE\n")
+    expect receive("cy") == took_errand and not receive("bob").contains("draft")
+    expect send("ann", "done") == "! Write something first.\n"
+
+    if each(true, false) { close("ann") } else { wait(121s) }
+    expect receive("cy").contains("No note was written.\nThe errand was: {spare}\n")
+  })
+}
+
+test "a writer has one redeal, and the next round's writer has another" with scenarios {
+  with_host("", two_errands, () => {
+    join(["ann", "bob"])
+    (_, spare) = start_with_spare(["ann", "bob"], "wild")
+    expect send("ann", "redeal").starts_with(took_errand)
+    expect receive("bob") == took_errand
+    expect send("ann", "redeal") == second_try
+    expect receive("bob") == ""
+    expect send("ann", "look").contains("errand: {spare}\n")
+
+    _ = send("ann", "write x\ndone")
+    _ = send("bob", "guess pet\nstart")
+    expect send("bob", "redeal").starts_with("* bob took a new errand.\n\n--- Round 2")
+  })
+}
+
+test "a redeal is refused between rounds, from others and once the note is posted" with scenarios {
+  with_host("", two_errands, () => {
+    no_round = "! No round is under way. Type: start\n"
+    join(four)
+    expect send("ann", "redeal") == no_round
+    (first, _) = start_with_spare(four, "teams")
+    for player in ["bob", "cy"] { expect send(player, "redeal") == out_of_turn }
+    expect send("ann", "redeal now") == "! That isn't a command. Type: help\n"
+
+    _ = send("ann", "write x\ndone")
+    expect send("ann", "redeal") == out_of_turn
+    _ = send("bob", "done")
+    expect send("cy", "guess pet").contains("The errand was: {first}\n")
+    expect send("cy", "redeal") == no_round
+  })
+}
+
+test "time is up just when it would have been without a redeal" with scenarios {
+  line = each("redeal", "look")
+  with_host("--time 6s", two_errands, () => {
+    join(["ann", "bob"])
+    since = checkpoint()
+    _ = send("ann", "start wild\nwrite x")
+    wait(Duration.from_ms(since.at + 3000 - checkpoint().at))
+    expect send("ann", line).contains(", 3s left ---")
+
+    // The clock ticks once a second.
+    delivery = wait_for_text("bob", "Type: guess")
+    expect (checkpoint().at - since.at) / 1000 == 6
+    expect delivery.contains("* Time's up.") and delivery.contains("1 | ~  ")
+    expect delivery.contains(took_errand) == (line == "redeal")
+  })
+}
+
+test "an errand that was given up still counts as dealt" with scenarios {
+  list = "{two_errands}\nring the bell"
+  with_host("", list, () => {
+    join(["ann", "bob"])
+    seen = send("ann", "start wild\nredeal\nwrite x\ndone")
+    [unseen] = list.lines().filter(chore => not seen.contains(chore)) else panic("ann saw: {seen}")
+    expect send("bob", "guess pet\nstart").contains("Your secret errand: {unseen}\n")
+  })
+}
+
+test "on a list of one, a redeal shows the same errand again and is used up" with scenarios {
+  with_server(() => {
+    join(four)
+    _ = send("ann", "start")
+    skip_output(four)
+    for shown in [send("ann", "redeal"), receive("bob"), receive("di")] {
+      expect shown.starts_with(took_errand) and shown.count("errand: feed the cat\n") == 1
+    }
+
+    expect send("ann", "redeal") == second_try
+  })
+}
+
+test "of many redeals at once, only the writer's first is taken" with scenarios {
+  with_host("", two_errands, () => {
+    join(four)
+    (_, spare) = start_with_spare(four, "teams")
+    replies = simulate(only: [], () => tasks.map(four, player => send(player, "redeal\nredeal")))
+    expect replies.map(reply => reply.count(took_errand)) == [1, 1, 1, 1]
+    expect replies.map(reply => reply.count(second_try)) == [1, 0, 0, 0]
+    expect replies.map(reply => reply.count(out_of_turn)) == [0, 2, 2, 2]
+    expect send("bob", "look").contains("errand: {spare}\n")
+  })
+}

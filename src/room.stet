@@ -41,6 +41,7 @@ pub fn Room.leave(edit self, edit tx: Tx, name: Str) {
 pub fn Room.run(edit self, edit tx: Tx, name: Str, typed: Command) {
   match typed {
     :start(kind) => @start(edit tx, kind else @game.kind)
+    :move(:redeal) => @redeal(edit tx, name)
     :move(move) => {
       before = @game.view(name)
       @change_game(edit tx, game => game.play(name, move))
@@ -71,6 +72,22 @@ fn Room.start(edit self, edit tx: Tx, kind: Kind) {
 
   @change_game(edit tx, game => game.start_round(kind))
 }
+
+fn Room.redeal(edit self, edit tx: Tx, name: Str) {
+  had_draft = @has_draft(name)
+  @game.play(name, :redeal)
+  @tell_everyone(edit tx, "* {name} took a new errand.")
+  if had_draft and not @has_draft(name) {
+    @tell(edit tx, name, "* Your draft had one of the new errand's words, so it's dropped.")
+  }
+
+  // They're shown it even if the same errand has come up again.
+  for player in @game.players.filter(other => other.role is :writer | :snail) {
+    @show(edit tx, player.name)
+  }
+}
+
+fn Room.has_draft(self, name: Str) -> Bool { @game.view(name) is some(:composing(_, some(_))) }
 
 fn Room.say(edit self, edit tx: Tx, name: Str, text: Str) {
   to = if @game.turn() is none { "" } else { " to the {@game.player(name).role.name}s" }
