@@ -202,7 +202,7 @@ test "the wild snails get all 3 points if the writer or the guessers are late or
 }
 
 fn Game.errand_shown(self) -> Text {
-  some(:composing(errand, _)) = @view(@named(:writer)) else panic("nobody is writing")
+  some(:composing(errand, _, _)) = @view(@named(:writer)) else panic("nobody is writing")
   errand.text
 }
 

@@ -775,7 +775,7 @@ test "a draft outlasts a redeal, and can be posted" with scenarios {
     _ = send("ann", "write hurry")
     shown = send("ann", "redeal")
     expect shown.starts_with("{took_errand}\n--- Round 1") and shown.contains("errand: {spare}\n")
-    expect shown.contains("1 | H U R R Y           |")
+    expect shown.contains("1 | H U R R Y           |") and not shown.contains("redeal")
 
     _ = send("ann", "done")
     ending = send("bob", "guess {spare.replace("the ", "")}")
@@ -883,5 +883,19 @@ test "of many redeals at once, only the writer's first is taken" with scenarios 
     expect replies.map(reply => reply.count(second_try)) == [1, 0, 0, 0]
     expect replies.map(reply => reply.count(out_of_turn)) == [0, 2, 2, 2]
     expect send("bob", "look").contains("errand: {spare}\n")
+  })
+}
+
+test "help explains a redeal, and only the writer's screen offers it, until it's used"
+    with scenarios {
+  with_server(() => {
+    offer = "\nStuck? For one new errand, type: redeal\n"
+    join(four)
+    expect send("cy", "help").contains("\nredeal          take a new errand")
+    expect send("ann", "start {each("teams", "wild")}").contains(offer)
+    if each(true, false) { expect send("ann", "write x").contains(offer) }
+    for player in ["bob", "cy"] { expect not receive(player).contains("redeal") }
+
+    for line in ["redeal", "look", "write y"] { expect not send("ann", line).contains("redeal") }
   })
 }

@@ -87,7 +87,7 @@ fn Room.redeal(edit self, edit tx: Tx, name: Str) {
   }
 }
 
-fn Room.has_draft(self, name: Str) -> Bool { @game.view(name) is some(:composing(_, some(_))) }
+fn Room.has_draft(self, name: Str) -> Bool { @game.view(name) is some(:composing(_, some(_), _)) }
 
 fn Room.say(edit self, edit tx: Tx, name: Str, text: Str) {
   to = if @game.turn() is none { "" } else { " to the {@game.player(name).role.name}s" }

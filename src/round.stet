@@ -211,7 +211,7 @@ pub data Mail { original: Grid, remains: Grid, trails: List<List<Square>> }
 
 // All that one role may see of a round.
 pub type View =
-  | composing(errand: Errand, draft: Grid?)
+  | composing(errand: Errand, draft: Grid?, may_redeal: Bool)
   | lurking(errand: Errand)
   | awaiting_note
   | nibbling(errand: Errand, remains: Grid, hungry: Int)
@@ -247,13 +247,13 @@ pub fn Round.view(self, role: Role) -> View {
   }
 
   // The writer and the snails work on that same note.
-  claim if result is :composing(_, draft) { draft == @page() }
+  claim if result is :composing(_, draft, _) { draft == @page() }
   claim if result is :nibbling(_, remains, _) {
     @page() is some(page) and are_remains(remains, page, @trails())
   }
 
   match (@stage, role) {
-    (:writing, :writer) => :composing(@errand, @note?.page)
+    (:writing, :writer) => :composing(@errand, @note?.page, not @has_redealt)
     (:writing, :snail) => :lurking(@errand)
     (:writing, :guesser | :onlooker) => :awaiting_note
     (:nibbling, :writer | :snail) => :nibbling(@errand, @remains(), @snails.hungry())

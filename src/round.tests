@@ -34,7 +34,7 @@ test "a refused note leaves the earlier draft, which only the writer sees" {
   round.write(:writer, "first")
   round.write(:writer, "second")
   expect round.write(:writer, "c.a.t") fails note.ForbiddenWord { .. }
-  expect round.view(:writer) == :composing(chore(), grid.lay_out("second"))
+  expect round.view(:writer) == :composing(chore(), grid.lay_out("second"), true)
   expect round.view(:snail) == :lurking(chore())
 }
 
@@ -88,7 +88,7 @@ test "wild snails eat as soon as the note is posted, and the guessers still get 
   var round = Round(chore(), Snails(2, 3), random.new(0))
   round.write(:writer, "first draft")
   round.write(:writer, "ox")
-  expect round.view(:writer) == :composing(chore(), grid.lay_out("ox"))
+  expect round.view(:writer) == :composing(chore(), grid.lay_out("ox"), true)
   if each(true, false) { round.finish(:writer) } else { round.end_turn() }
 
   var remains = grid.lay_out("_")

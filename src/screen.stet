@@ -16,6 +16,7 @@ pub const help = """
   start teams     play team against team, with {min_team_size} or more on each
   start wild      play together against wild snails, with {min_team_size} or more in all
   write TEXT      draft your note, where / starts a row and _ leaves a square blank
+  redeal          take a new errand, once a round, before you post your note
   crawl a1 b1 b2  send a snail along these squares
   done            post your note, or leave the rest of it uneaten
   guess TEXT      make your team's one guess
@@ -99,9 +100,9 @@ pub fn look(game: Game, name: Str, time_left: Duration) -> Text {
 // The grids that a view should show, as whole lines of the screen.
 spec fn mail_in(view: View) -> List<List<u8>>? {
   match view {
-    :composing(_, some(page)) | :nibbling(_, page, _) | :delivered(page, _) => picture(page)
+    :composing(_, some(page), _) | :nibbling(_, page, _) | :delivered(page, _) => picture(page)
     :revealed(_, some(mail), _) => comparison_of(mail)
-    :composing(_, none)
+    :composing(_, none, _)
       | :lurking(_)
       | :awaiting_note
       | :awaiting_delivery
@@ -118,16 +119,16 @@ spec fn comparison_of(mail: Mail) -> List<List<u8>> {
 // A claim here would hide the body from the proof in secrecy.stet, which has to look inside.
 fn describe(view: View, game: Game, role: Role) -> List<Text> {
   match view {
-    :composing(errand, none) => [
+    :composing(errand, none, may_redeal) => [
       "You're the writer. Your secret errand: {errand.text}",
       "Forbidden words: {errand.words.map(word => word.text).join(", ")}",
       "You have {grid.height} rows of {grid.width} squares. Beware of {snail_supply(game.rules.snail_count, game)}.",
-      "Type: write YOUR NOTE",
+      "{redeal_offer(may_redeal)}Type: write YOUR NOTE",
     ]
-    :composing(errand, some(draft)) => [
+    :composing(errand, some(draft), may_redeal) => [
       "Your secret errand: {errand.text}",
       draft.draw(),
-      "Write it again, or to post it, type: done",
+      "{redeal_offer(may_redeal)}Write it again, or to post it, type: done",
     ]
     :lurking(errand) => [
       "You're a snail. The secret errand: {errand.text}",
@@ -165,6 +166,10 @@ fn describe(view: View, game: Game, role: Role) -> List<Text> {
       outcome(errand, mail, guess) + trails + [scoreboard(game, role), what_next(game)]
     }
   }
+}
+
+fn redeal_offer(may_redeal: Bool) -> Str {
+  if may_redeal { "Stuck? For one new errand, type: redeal\n" } else { "" }
 }
 
 fn names_of(role: Role, game: Game) -> Text {
