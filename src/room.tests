@@ -1,8 +1,10 @@
 import sim
 import ./deck
+import ./errand { Errand }
 import ./game { Rules }
 import ./grid { Square }
 import ./note { ForbiddenWord }
+import ./round { Mail }
 
 type Person = ann | bob | cy | di | eve
 
@@ -12,6 +14,7 @@ type Action =
   | start_teams
   | start_wild
   | write
+  | redeal
   | crawl
   | guess
   | bad_guess
@@ -23,13 +26,13 @@ type Action =
   | tick
   | take_turn
 
-// A room whose errand is to feed `animal`, and whose writers always write `note`. When they take
-// turns, they play this `kind` of game.
+// A room whose two errands are to feed `animal`, and whose writers always write `note`. When they
+// take turns, they play this `kind` of game.
 type World { room: Room, animal: Text, note: Text, kind: Kind }
 
 fn World.new(animal: Str, note: Str, kind: Kind = :teams, seed: u64 = 0) -> World {
   rules = Rules { turns: 1, snail_count: 2, appetite: 2, turn_time: 1s }
-  room = Room { game: Game(rules, deck.parse("feed the {animal}", 0), seed) }
+  room = Room { game: Game(rules, deck.parse("feed the {animal}\nfeed my {animal}", 0), seed) }
   var world = World { room, animal, note, kind }
   for person in Person.all { world.act(person.name, :come_or_go) }
   world
@@ -52,6 +55,7 @@ fn World.act(edit self, name: Str, action: Action) {
     :start_teams => :start(:teams)
     :start_wild => :start(:wild)
     :write => :move(:write(if knows_errand { @note } else { "dog okapi pig" }))
+    :redeal => :move(:redeal)
     :crawl => :move(:crawl([Square.numbered(0)]))
     :guess => :move(:guess("feed"))
     :bad_guess => :move(:guess("dog okapi pig"))
@@ -194,6 +198,43 @@ test "whatever players do, a wild game's scores add up to 3 for each round that 
 
     shown = screen.who(game, :guesser)
     expect points_of("Villagers", shown) + points_of("Wild snails", shown) == 3 * ended
+  }
+}
+
+// What the reveal would have if everyone now let the clock run out.
+fn ending_of(take game: Game) -> (Errand, Mail?)? {
+  while game.turn() is not none { game.time_out() }
+  some(:revealed(chore, mail, _)) = game.view((try game.players.first()).name) else return none
+  (chore, mail)
+}
+
+// A step with no action is a redeal, so that there are many. The note suits just one of the
+// errands.
+test "only the writer's first redeal changes the errand, and it gains no time, points or words" (
+  steps: List<(Person, Action?)>,
+) {
+  var world = World("okapi", "my zebra", each(Kind.all)), is_used = false
+  for (person, action) in with_warm_up(steps.map(step => (step.0, step.1 else :redeal))) {
+    (before, time_left) = (copy world.room.game, world.room.time_left)
+    is_present = world.room.outboxes.has(person.name)
+    world.act(person.name, action)
+    game = copy world.room.game
+    (chore, mail) = ending_of(game) else continue
+    expect mail is none or not chore.text.contains("my")
+    if before.turn() is none {
+      is_used = false
+    } else if action is not :redeal or not is_present {
+      expect chore == ending_of(before)?.0
+    } else if before.turn() == :writer
+        and before.player(person.name).role is :writer
+        and not is_used {
+      is_used = true
+      expect game.turn() == :writer and world.room.time_left == time_left
+      expect screen.who(game, :writer) == screen.who(before, :writer)
+    } else {
+      expect (chore, mail) == ending_of(before) and world.room.time_left == time_left
+      expect game.players.all(player => game.view(player.name) == before.view(player.name))
+    }
   }
 }
 

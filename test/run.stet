@@ -18,8 +18,9 @@ fn read_until(player: net.Conn, wanted: Str, times: Int = 1) -> Text {
 }
 
 fn play_wild_round(players: [net.Conn]) {
-  players[0].add("start wild\nwrite {"z".repeat(40)}\ndone\n".bytes)
+  players[0].add("start wild\nwrite {"z".repeat(40)}\nredeal\ndone\n".bytes)
   delivery = read_until(players[1], "Type: guess")
+  if not delivery.contains("* p0 took a new errand.") { panic("no redeal: {delivery}") }
   if delivery.count("~") != 40 { panic("wrong remains: {delivery}") }
 
   players[1].add("guess cow\n".bytes)
@@ -29,8 +30,9 @@ fn play_wild_round(players: [net.Conn]) {
 }
 
 fn play_team_round(writer: net.Conn, snail: net.Conn, guesser: net.Conn) {
-  writer.add("start teams\nwrite {"z".repeat(40)}\ndone\n".bytes)
-  _ = read_until(snail, "Still hungry: 40 snails")
+  writer.add("start teams\nwrite {"z".repeat(40)}\nredeal\ndone\n".bytes)
+  briefing = read_until(snail, "Still hungry: 40 snails")
+  if briefing.count("You're a snail.") != 2 { panic("no redeal: {briefing}") }
   snail.add("crawl {"a1 b1 ".repeat(20)}\n".repeat(40).bytes)
   delivery = read_until(guesser, "Type: guess")
   if not delivery.contains("1 | ~ ~ Z Z") or delivery.count("Z") != 38 {
