@@ -280,7 +280,10 @@ pub fn Game.start_round(edit self, kind: Kind) {
   claim if fails { identical(self, old self) }
   claim if succeeds { @kind == kind and @turn() == :writer }
   claim if succeeds {
-    @round is some(current) and current.page() is none and current.trails().is_empty()
+    @round is some(current)
+      and current.page() is none
+      and current.trails().is_empty()
+      and not current.is_redealt()
   }
 
   claim if succeeds and is_new_game {
@@ -368,6 +371,38 @@ pub fn Game.play(edit self, name: Str, move: Move) {
     if move is :crawl(trail) and earlier.turn() == :snail {
       succeeds == earlier.allows_trail(trail)
     }
+  }
+
+  // Only the writer can change the errand, just once, and only before the note is posted.
+  claim if old @round is some(earlier) {
+    @round is some(current)
+      and if succeeds and move is :redeal {
+        current.is_redealt()
+      } else {
+        current.has_same_deal(earlier)
+      }
+  }
+
+  claim if move is :redeal {
+    succeeds
+      == ((old self).player(name).role is :writer
+        and old @round is some(earlier)
+        and earlier.turn() == :writer
+        and not earlier.is_redealt())
+  }
+
+  // A redeal doesn't end the turn, and a refused one changes nothing.
+  claim if move is :redeal { @turn() == (old self).turn() }
+  claim if move is :redeal and fails { identical(self, old self) }
+
+  // It keeps the draft just when the new errand allows it.
+  claim if move is :redeal and @round is some(current) {
+    current.page()
+      == if (old @round)?.page() is some(draft) and current.allows_page(draft) {
+        draft
+      } else {
+        none
+      }
   }
 
   // No other move touches the note or the trails, but for posting a note to wild snails.

@@ -74,6 +74,8 @@ fn Room.start(edit self, edit tx: Tx, kind: Kind) {
 }
 
 fn Room.redeal(edit self, edit tx: Tx, name: Str) {
+  claim @time_left == old @time_left
+
   had_draft = @has_draft(name)
   @game.play(name, :redeal)
   @tell_everyone(edit tx, "* {name} took a new errand.")

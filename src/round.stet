@@ -43,7 +43,7 @@ pub type Round {
       and (old @stage is :guessing or @guess == old @guess)
   }
 
-  claim every method except [redeal] { @errand == old @errand and @has_redealt == old @has_redealt }
+  claim every method except [redeal] { @has_same_deal(old self) }
 
   // What has been eaten stays eaten, and once there's a note, no side loses its turn.
   claim every method except [crawl] { @snails == old @snails or @has_met_wild_snails(old self) }
@@ -93,6 +93,12 @@ pub fn Round.turn(self) -> Role? {
 pub spec fn Round.page(self) -> Grid? { @note?.page }
 pub spec fn Round.trails(self) -> List<List<Square>> { @snails.trails }
 pub spec fn Round.is_wild(self) -> Bool { @wild_rng is not none }
+pub spec fn Round.is_redealt(self) -> Bool { @has_redealt }
+
+// The errand is the same, and a redeal has been neither used nor given back.
+pub spec fn Round.has_same_deal(self, earlier: Round) -> Bool {
+  @errand == earlier.errand and @has_redealt == earlier.has_redealt
+}
 
 // Wild snails eat as the writer's turn ends, and so have no turn of their own.
 spec fn Round.mealtime(self) -> Stage {
@@ -113,7 +119,7 @@ pub spec fn Round.allows_trail(self, trail: [Square]) -> Bool { @snails.may_craw
 
 // Nothing has changed but whose turn it is, and what wild snails ate if the note was posted.
 pub spec fn Round.has_only_moved_on(self, earlier: Round) -> Bool {
-  @errand == earlier.errand
+  @has_same_deal(earlier)
     and @note == earlier.note
     and Int(@stage) >= Int(earlier.stage)
     and (@snails == earlier.snails or @has_met_wild_snails(earlier))
@@ -137,6 +143,13 @@ pub fn Round.write(edit self, role: Role, text: Str) {
 
 // Replaces the errand with the deck's next. The draft stays, unless the new errand forbids it.
 pub fn Round.redeal(edit self, role: Role, edit deck: Deck) {
+  claim succeeds == (role is :writer and old @stage is :writing and not old @has_redealt)
+  claim if role is not :writer or old @stage is not :writing { fails Refusal.not_your_turn }
+  claim if fails { identical(self, old self) and identical(deck, old deck) }
+  claim if succeeds { @has_redealt and @stage is :writing }
+  claim @page()
+    == if (old self).page() is some(draft) and @allows_page(draft) { draft } else { none }
+
   if role is not :writer or @stage is not :writing { fail Refusal.not_your_turn }
   if @has_redealt { fail Refusal.already_redealt }
   @has_redealt = true
