@@ -48,6 +48,10 @@ Radish. When each has two players, anyone can type `start teams` to begin a roun
    for all of the errand's key words, or 1 for some. Little words such as "the" don't count.
 4. Everyone sees the original, and the teams swap places.
 
+A writer who's stuck can type `redeal` for the list's next errand, once in a round of either kind,
+until the note is posted. It costs no points, but the clock runs on. Everyone is told, and the old
+errand then counts for nothing. Any draft stays, unless it has one of the new errand's words.
+
 The other commands are `say TEXT`, `look`, `who`, `switch`, `help` and `quit`.
 
 ## The wild game
@@ -103,6 +107,10 @@ Proved, for every input, of each call that doesn't panic:
   team, and the snails on the other. The teams alternate, and the game is over just when each has
   finished the game's number of turns. A wild game has twice that many rounds. In each, the first in
   line writes and goes to the back, and everyone else guesses.
+- **Redeals.** Nothing but a redeal changes a round's errand. One is accepted exactly when it's the
+  writer's first of the round and the note hasn't been posted. It leaves the turn, the time left and
+  the scores as they were, and keeps a draft exactly when the new errand allows it. A refused one
+  leaves the game as it was, along with the errands to come.
 - **Points.** A guess earns its side 3 points if it has all of the errand's key words, 1 if it has
   some, and otherwise none. Nothing else changes the players' points, until a new game or an empty
   room clears them. In a wild game, neither score is negative, and the two add up to 3 for each
@@ -114,7 +122,8 @@ Only tested:
 - Which kind a plain `start` means, and telling everyone that a game was dropped.
 - That wild snails draw their starts and ties evenly, and afresh in each round.
 - Writing out a wild round's trails and scores, and naming the winner.
-- Reading the host's options and list, and dealing the errands.
+- Reading the host's options and list, and dealing the errands, at a start or a redeal.
+- Offering a redeal, announcing it, and telling the writer that a draft was dropped.
 - That a screen is shown whenever it changes, that talk goes to its audience, and that each queue
   reaches its connection.
 - That no other line gives a secret away. Random play in two rooms with different secrets compares
