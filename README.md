@@ -76,11 +76,10 @@ below the score, so that you can arrange a team game.
 ## What's proved, and what's tested
 
 Proved, for every input, of each call that doesn't panic:
-- **Forbidden words.** An errand's list has each word of its text, and no other. A laid-out note is
-  refused exactly when some run of its squares, with all but the letters left out, spells one of
-  those words, or a key word's regular plural or singular. The exception is a little word inside a
-  longer one. So the letters of an accepted note, run together as they were typed, hold no key word.
-  The lists of little words and of false singulars, such as ROS for ROSES, are taken as given.
+- **Forbidden words.** A note that fits the grid is refused exactly when it spells one of the
+  errand's words, or a key word's regular plural or singular. Splitting the word with spaces,
+  punctuation, digits or a row's end makes no difference. A little word is allowed inside a longer
+  one, as THE is in OTHER.
 - **Trails.** A round has the game's number of snails and their appetite. In the snails' turn, a
   trail is accepted exactly when a snail is still hungry, the trail has at least one square and fits
   its appetite, and each square shares a side with the one before.
@@ -90,14 +89,14 @@ Proved, for every input, of each call that doesn't panic:
   is food.
 - **Positions.** Each character of a note lands on the square that wrapping gives it, and a posted
   note never changes. Only a crawl, or posting a wild round's note, changes the trails. In the
-  delivery and the reveal, each square on a trail is slime, and every other holds just what was
-  written there. A player's screen has those grids as whole lines, with each mark under its column's
-  letter, and the reveal has the original beside the remains. A screen that's shown is queued whole
-  for that player alone, unless they've quit or are too far behind.
-- **Secrets.** While a round of either kind lasts, a guesser's or an onlooker's screen, the answer
-  to `who` and the refusal of any of their moves are the same whatever the errand, the note and the
-  trails are, apart from the remains and the number of key words once the mail arrives. Talk has an
-  audience of just the speaker's role, and the writer's is refused.
+  remains, each square on a trail is slime, and every other holds just what was written there.
+- **Screens.** A grid is drawn with each mark under its column's letter, and the reveal has the
+  original beside the remains. A player's screen is queued whole, for that player alone, unless
+  they've quit or are too far behind.
+- **Secrets.** During a round, guessers and onlookers learn nothing of the errand, the note or the
+  trails from their screens, from `who` or from a refused move, apart from the remains and the
+  number of key words once the mail arrives. Talk in a round is addressed just to those with the
+  speaker's role, and the writer can't talk.
 - **Starting.** A start is accepted exactly when no round is under way, there are enough players for
   its kind, and it wouldn't drop a team game with four or more in the room. A refused start leaves
   the game as it was. A change of kind begins at round 1, with no points.
@@ -111,14 +110,23 @@ Proved, for every input, of each call that doesn't panic:
   writer's first of the round and the note hasn't been posted. It leaves the turn, the time left and
   the scores as they were, and keeps a draft exactly when the new errand allows it. A refused one
   leaves the game as it was, along with the errands to come.
-- **Points.** A guess earns its side 3 points if it has all of the errand's key words, 1 if it has
-  some, and otherwise none. Nothing else changes the players' points, until a new game or an empty
-  room clears them. In a wild game, neither score is negative, and the two add up to 3 for each
-  finished round.
+- **Points.** An accepted guess earns its side 3 points if it has all of the errand's key words, 1
+  if it has some, and otherwise none. A regular plural or singular counts as the word. A guess with
+  more key words than the errand is refused, even if it has them all, as "feed the big cat" is for
+  "feed the cat". Nothing else changes the players' points, until a new game or an empty room clears
+  them. In a wild game, neither score is negative, and the two add up to 3 for each finished round.
+
+Plurals and singulars go by their endings alone, and need three letters. So CAFE counts for CAVES,
+but AX doesn't for AXES. The proofs trust two lists in src/errand.stet: the little words, and the
+false singulars that don't count, such as ROS for ROSES.
 
 The proofs start at a move that has been handed to the game, and stop at a player's queue of output.
 Only tested:
 - Reading a line into a command, and handing it to the game under the right name.
+- That the game accepts every well-formed guess in the guessers' turn.
+- That each player gets the right screen for the turn, and that the writer and the snails are shown
+  the round's errand.
+- That the line of writers stays in order of who has waited longest, in either kind of game.
 - Which kind a plain `start` means, and telling everyone that a game was dropped.
 - That wild snails draw their starts and ties evenly, and afresh in each round.
 - Writing out a wild round's trails and scores, and naming the winner.
@@ -130,8 +138,8 @@ Only tested:
   all that guessers and onlookers are sent. Guessers' lines are also compared with and without a
   newcomer.
 - The one-line helpers that the claims share with the code, such as `Game.turn` and `Game.score`.
-- The words around the grids, a team's order of writers, the clock, picking a newcomer's team,
-  moving on at `done` or when players leave, players who act at once, and the limits.
+- The words around the grids, the clock, picking a newcomer's team, moving on at `done` or when
+  players leave, players who act at once, and the limits.
 
 Overflow and indexes are checked at run time. A panic in a command ends only that player's
 connection.
