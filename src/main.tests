@@ -899,3 +899,30 @@ test "help explains a redeal, and only the writer's screen offers it, until it's
     for line in ["redeal", "look", "write y"] { expect not send("ann", line).contains("redeal") }
   })
 }
+
+// The list has just this line. The scene gets the screen of ann, who is writing for bob.
+fn with_wild_round(line: Str, scene: fn(Text)) {
+  with_host("", line, () => {
+    join(["ann", "bob"])
+    scene(send("ann", "start wild"))
+  })
+}
+
+fn is_accepted(note: Str) -> Bool { send("ann", "write {note}").ends_with("type: done\n") }
+
+test "a key word can't be written down a column" with scenarios {
+  with_wild_round("feed the cat", _ => {
+    expect send("ann", "write f c/e a/e t/d")
+      == "! The letters from a1 to a4 spell FEED, which is forbidden.\n"
+    expect send("ann", "write cx/ax/_/tx")
+      == "! The letters from a1 to a4 spell CAT, which is forbidden.\n"
+    for note in ["tx/hx/ex", "tx/ax/cx", "xt/x/cx/ax"] { expect is_accepted(note) }
+  })
+}
+
+test "a key word's singular can't be written down a column" with scenarios {
+  with_wild_round("count the hens", _ => {
+    expect send("ann", "write hx/ex/nx")
+      == "! The letters from a1 to a3 spell HEN, which is forbidden.\n"
+  })
+}

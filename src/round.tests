@@ -137,7 +137,7 @@ test "a redeal keeps a draft that the new errand allows" {
 
 test "a draft with one of the new errand's words can't be posted after a redeal" {
   var round = round_at(:writing)
-  round.write(:writer, each("dog", "hotdogs", "d.o / g", "a pup"))
+  round.write(:writer, each("dog", "hotdogs", "d.o / g", "a pup", "dx/ox/gx"))
   round.redeal_to("walk a dog")
   expect round.finish(:writer) fails :no_note
   round.end_turn()
