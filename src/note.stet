@@ -29,11 +29,12 @@ pub fn Note.new(take errand: Errand, page: Grid) -> Note fails ForbiddenWord {
 }
 
 // The rule from end to end, with no grid or list of words in between: the letters that the writer
-// typed, run together, have no key word of the errand as the host typed it.
+// typed, run together, have no key word of the errand as the host typed it, and nor has a column.
 pub proof fn typed_note_has_no_key_word(typed: [u8], note: Note, run: [u8]) {
   require grid.is_layout_of(typed, note.page)
   require runs_in(note.errand.text).has(run), is_key_word(spelling_of(run))
   claim not letters_in(typed.map(byte => byte.upper_ascii())).contains(spelling_of(run))
+  claim not is_in_a_column(note.page, spelling_of(run))
 
   grid.layout_keeps_letters(typed, note.page)
   prove any word in note.errand.words { word.is_key and word.text.bytes == spelling_of(run) }
@@ -73,7 +74,20 @@ fn is_word_edge(page: Grid, index: Int) -> Bool {
 }
 
 pub spec fn avoids_errand(page: Grid, errand: Errand) -> Bool {
-  every word in errand.words { avoids_word(page, word) }
+  (every word in errand.words { avoids_word(page, word) })
+    and every word in errand.words { not word.is_key or stays_out_of_columns(page, word) }
+}
+
+spec fn stays_out_of_columns(page: Grid, word: Word) -> Bool {
+  not is_in_a_column(page, word.text)
+    and every variant in word.variants { not is_in_a_column(page, variant) }
+}
+
+// One column has the word from top to bottom, once all but its letters are left out.
+pub spec fn is_in_a_column(page: Grid, spelling: [u8]) -> Bool {
+  any column in 0..10 {
+    letters_in([0, 10, 20, 30].map(row_start => page.marks[row_start + column])).contains(spelling)
+  }
 }
 
 spec fn avoids_word(page: Grid, word: Word) -> Bool {
