@@ -7,7 +7,8 @@
 
 ## Rules that must always hold
 1. A note that contains one of the errand's words is refused, even if the word is split by spaces,
-   punctuation or the end of a row.
+   punctuation or the end of a row. No note is posted that has one of its errand's key words in
+   reading order or down a column.
 2. Snails eat only along connected trails, and never more than their appetite.
 3. Every surviving letter is delivered in exactly its original position, and no eaten one is.
 4. Guessers and onlookers see neither the errand nor the original note until the round is over, and
@@ -31,8 +32,8 @@
   not. A row's end counts as a gap, so "bake a cake" forbids ABRACADABR/A.
 - A key word's regular plural or singular is both forbidden in the note and accepted in the guess.
   They're found by their endings, so a few non-words count too, but nothing under three letters.
-- A note is checked in reading order, and digits split a word as punctuation does. Misspellings,
-  backward words and acrostics are allowed.
+- A note is checked in reading order, and then down each column, for key words alone. One column
+  doesn't run on into the next. Digits split a word as punctuation does.
 - A note is 4 rows of 10 squares, in ASCII capitals, wrapped at spaces. It can't contain `~`.
 - Appetite counts squares, even blank or slimed ones, so spacing is a defense.
 - Snails eat punctuation too, and slime blank squares. Trails may cross or double back. A team's

@@ -78,8 +78,9 @@ below the score, so that you can arrange a team game.
 Proved, for every input, of each call that doesn't panic:
 - **Forbidden words.** A note that fits the grid is refused exactly when it spells one of the
   errand's words, or a key word's regular plural or singular. Splitting the word with spaces,
-  punctuation, digits or a row's end makes no difference. A little word is allowed inside a longer
-  one, as THE is in OTHER.
+  punctuation, digits or a row's end makes no difference. A key word counts in reading order or down
+  one column, and a little word only in reading order. A little word is allowed inside a longer one,
+  as THE is in OTHER.
 - **Trails.** A round has the game's number of snails and their appetite. In the snails' turn, a
   trail is accepted exactly when a snail is still hungry, the trail has at least one square and fits
   its appetite, and each square shares a side with the one before.

@@ -2,21 +2,17 @@
 part proofs/note
 
 import ./errand { Errand, Word, is_key_word, runs_in, spelling_of }
-import ./grid { Grid, Square, area, letters_in, width }
+import ./grid { Column, Grid, Square, area, height, letters_in, width }
 
 // A page that has been checked against its errand.
 pub type Note { pub readonly errand: Errand, pub readonly page: Grid }
   claim avoids_errand(@page, @errand)
 
-// The squares from `start` up to `end`, in reading order.
-data Span { start: Int, end: Int }
-
-pub type ForbiddenWord { pub readonly spelling: Text, span: Span }
+pub type ForbiddenWord { pub readonly spelling: Text, first: Square, last: Square }
 
 pub ForbiddenWord is Shown {
   fn text(self) -> Text {
-    (first, last) = (Square.numbered(@span.start), Square.numbered(@span.end - 1))
-    "The letters from {first} to {last} spell {@spelling}, which is forbidden."
+    "The letters from {@first} to {@last} spell {@spelling}, which is forbidden."
   }
 }
 
@@ -25,6 +21,10 @@ pub fn Note.new(take errand: Errand, page: Grid) -> Note fails ForbiddenWord {
   claim if succeeds { result.page == page and result.errand == errand }
 
   for word in errand.words { check_word(page, word) }
+  for word in errand.words {
+    if word.is_key { check_columns(page, word) }
+  }
+
   Note { errand, page }
 }
 
@@ -62,7 +62,11 @@ fn check_spelling(page: Grid, spelling: Str, is_key: Bool) fails ForbiddenWord {
     for start in reverse 0..end {
       if not is_key and not (is_word_edge(page, start) and is_word_edge(page, end)) { continue }
       if page.marks[start..end].filter(mark => mark.is_letter()) == spelling.bytes {
-        fail ForbiddenWord { spelling, span: Span { start, end } }
+        fail ForbiddenWord {
+          spelling,
+          first: Square.numbered(start),
+          last: Square.numbered(end - 1),
+        }
       }
     }
   }
@@ -71,6 +75,26 @@ fn check_spelling(page: Grid, spelling: Str, is_key: Bool) fails ForbiddenWord {
 // Whether a word can begin or end just before this square.
 fn is_word_edge(page: Grid, index: Int) -> Bool {
   index % width == 0 or not page.marks[index - 1].is_letter() or not page.marks[index].is_letter()
+}
+
+fn check_columns(page: Grid, word: Word) fails ForbiddenWord {
+  claim succeeds == stays_out_of_columns(page, word)
+
+  check_downward(page, word.text)
+  for variant in word.variants { check_downward(page, variant) }
+}
+
+fn check_downward(page: Grid, spelling: Str) fails ForbiddenWord {
+  claim fails == is_in_a_column(page, spelling)
+
+  for column in 0..width {
+    squares = List.filled_by(height, row => Square { column, row })
+    lettered = squares.filter(square => page.at(square).is_letter())
+    letters = lettered.map(square => u8(page.at(square)))
+    prove letters == letters_down(page, column)
+    at = letters.find_bytes(spelling) else continue
+    fail ForbiddenWord { spelling, first: lettered[at], last: lettered[at + spelling.size - 1] }
+  }
 }
 
 pub spec fn avoids_errand(page: Grid, errand: Errand) -> Bool {
@@ -85,9 +109,11 @@ spec fn stays_out_of_columns(page: Grid, word: Word) -> Bool {
 
 // One column has the word from top to bottom, once all but its letters are left out.
 pub spec fn is_in_a_column(page: Grid, spelling: [u8]) -> Bool {
-  any column in 0..10 {
-    letters_in([0, 10, 20, 30].map(row_start => page.marks[row_start + column])).contains(spelling)
-  }
+  any column in 0..10 { letters_down(page, column).contains(spelling) }
+}
+
+spec fn letters_down(page: Grid, column: Column) -> List<u8> {
+  letters_in([0, 10, 20, 30].map(row_start => page.marks[row_start + column]))
 }
 
 spec fn avoids_word(page: Grid, word: Word) -> Bool {

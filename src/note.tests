@@ -56,11 +56,35 @@ table Key | typed: Str {
   blank   | "_"
 }
 
-test "a note is refused just when its letters, run together, have the key word" (keys: List<Key>) {
+fn has_oxo(squares: [u8]) -> Bool {
+  squares.upper_ascii().replace(".", "").replace("_", "").contains("OXO")
+}
+
+test "a note is refused just when its letters, or one column's, have the key word" (
+  keys: List<Key>,
+) {
   text = keys.first_items(area).map(key => key.typed).join("")
-  if text.upper_ascii().replace(".", "").replace("_", "").contains("OXO") {
+  columns = List.filled_by(10, column => text.bytes.chunks(10).filter_map(row => row.get(column)))
+  if has_oxo(text) or columns.any(column => has_oxo(column)) {
     expect write("oxo", text) fails ForbiddenWord { .. }
   } else {
     expect write("oxo", text).page == grid.lay_out(text)
   }
 }
+
+test "a refusal names a word's first and last squares, in any column and across any gap" {
+  (column, gap) = (each(0..width), each("_", "7", ".", "'"))
+  (rows, top, bottom) =
+    each(("{gap}cat", 2, 4), ("c{gap}at", 1, 4), ("cat{gap}", 1, 3), ("scat", 2, 4))
+  text = rows.char_list().map(c => "x".repeat(column) + "{c}" + "x".repeat(9 - column)).join("/")
+  _ = write("feed the cat", text) catch ForbiddenWord(why) {
+    name = Char(u8('a' + column))
+    expect "{why}"
+      == "The letters from {name}{top} to {name}{bottom} spell CAT, which is forbidden."
+    return
+  }
+
+  expect false
+}
+
+expect write("feed the cat", "cx/ax/tx/the") fails ForbiddenWord { spelling: "THE", .. }

@@ -271,7 +271,10 @@ test "every surviving letter goes from the typed line to the same square of each
   var world = World("okapi", "")
   world.room.type_line("ann", "start")
   world.room.type_line("ann", "write {typed}") catch ForbiddenWord(why) {
-    expect written.bytes.filter(byte => byte.is_letter()).contains(why.spelling)
+    columns = List.filled_by(10, column => written.bytes.chunks(10).map(row => row[column]))
+    expect (columns + [copy written.bytes]).any(
+      line => line.filter(byte => byte.is_letter()).contains(why.spelling)
+    )
     return
   }
 
