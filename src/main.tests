@@ -926,3 +926,45 @@ test "a key word's singular can't be written down a column" with scenarios {
       == "! The letters from a1 to a3 spell HEN, which is forbidden.\n"
   })
 }
+
+// Has ann post a note, and returns the delivery as bob sees it.
+fn deliver() -> Text {
+  _ = send("ann", "write x\ndone")
+  receive("bob")
+}
+
+test "a hyphen doesn't cost a guess its points" with scenarios {
+  (chore, key_words, guess, points) = each(
+    ("send an e-mail", 2, "send an email", 3),
+    ("send an e-mail", 2, "send e-mail", 3),
+    ("send an e-mail", 2, "send mail", 3),
+    ("send an e-mail", 2, "send a letter", 1),
+    ("send an email", 2, "send an e-mail", 3),
+    ("buy ice-cream", 3, "buy icecream", 3),
+    ("buy ice-cream", 3, "buy ice cream", 3),
+    ("buy ice-cream", 3, "buy ice", 1),
+    ("buy ice-cream", 3, "buy sell icecream", 1),
+    ("buy ice cream", 3, "buy ice-cream", 3),
+  )
+  with_wild_round(chore, _ => {
+    expect deliver().contains("The errand has {key_words} key words.")
+    expect points_earned(guess) == points
+  })
+}
+
+fn points_earned(guess: Str) -> Int? {
+  send("bob", "guess {guess}").cut_text("Villagers (").1?.cut(' ').0.to_int()
+}
+
+test "a hyphen changes neither the forbidden words nor which guesses are refused" with scenarios {
+  with_wild_round("buy ice-cream", briefing => {
+    expect briefing.contains("Forbidden words: BUY, ICE, CREAM\n")
+    expect send("ann", "write ice").contains("spell ICE, which is forbidden")
+    _ = deliver()
+    for guess in ["buy sell ice cream", "buy sell ice-cream"] {
+      expect send("bob", "guess {guess}").starts_with("! Guess at least one word and at most 3,")
+    }
+
+    expect points_earned("buy icecream") == 3
+  })
+}
