@@ -200,6 +200,11 @@ pub fn Errand.judge(self, guess: Str) -> Verdict? {
     == not 1 <= words_in(guess).count(word => word.is_key) <= @words.count(word => word.is_key)
   claim if result is some(verdict) { @deserves(guess, verdict) }
 
+  // However the errand and the guess are hyphenated, a right guess loses no points by it.
+  claim if result is some(verdict) and unhyphenated(guess) == unhyphenated(@text) {
+    verdict is :right
+  }
+
   guessed = words_in(guess).filter(word => word.is_key).map(word => word.text)
   if not 1 <= guessed.size <= @key_word_count() { return none }
 
@@ -226,6 +231,19 @@ pub spec fn Errand.deserves(self, guess: [u8], verdict: Verdict) -> Bool {
     :partly_right => has_some and not has_all
     :wrong => not has_some
   }
+}
+
+// The sentence in capitals, with every hyphen between two letters left out.
+spec fn unhyphenated(sentence: [u8]) -> List<u8> {
+  range_list(0, sentence.size).filter_map(at => {
+    is_hyphen_in_word =
+      sentence.get(at) == '-' and is_letter_at(sentence, at - 1) and is_letter_at(sentence, at + 1)
+    if is_hyphen_in_word { none } else { sentence.get(at)?.upper_ascii() }
+  })
+}
+
+spec fn is_letter_at(sentence: [u8], at: Int) -> Bool {
+  sentence.get(at) is some('A'..='Z' | 'a'..='z')
 }
 
 spec fn mentions(guess: [u8], word: [u8]) -> Bool {
