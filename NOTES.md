@@ -4,6 +4,9 @@
 - **What becomes of a draft that holds one of the new errand's words at a `redeal`?** It's dropped,
   and the writer alone is told. Keeping every draft would let DOG be posted for "walk the dog",
   against rule 1. Refusing the redeal would let a writer probe for the next round's errand.
+- **What does `s-ome` earn for the errand "so-me"?** 3 points, by rule 11. Without its hyphen such
+  an errand has no key word, so the second reading would refuse every guess and leave this one with
+  0. Only a guess that's the errand itself, but for hyphens and capitals, gets this exception.
 
 ## Rules that must always hold
 1. A note that contains one of the errand's words is refused, even if the word is split by spaces,
@@ -22,6 +25,8 @@
 8. In a wild game, the two scores add up to 3 for each finished round, however it ended.
 9. Only the writer can change a round's errand, once at most, and never after the note is posted.
 10. A redeal gives nobody more time or points, and a refused one changes nothing.
+11. A guess that differs from the errand only by hyphens between letters earns 3 points if it's
+    accepted.
 
 ## Other rules
 - The host is whoever starts the server. One server holds one game at a time.
@@ -40,6 +45,8 @@
   snails belong to the whole team, whatever its size.
 - A guess is refused, and isn't used up, if it has no key word, more than the errand has, or a
   character outside ASCII, such as a curly quote.
+- A hyphen splits words, both for what's forbidden and for counting key words. So "buy ice-cream" is
+  refused as a guess for "buy icecream", which has only two.
 - During a round, talk reaches only those with the same role, the writer can't talk, and nobody can
   switch teams. Someone who joins or reconnects only watches until the next round, and the
   guessers aren't told of them until the reveal.

@@ -116,6 +116,9 @@ Proved, for every input, of each call that doesn't panic:
   more key words than the errand is refused, even if it has them all, as "feed the big cat" is for
   "feed the cat". Nothing else changes the players' points, until a new game or an empty room clears
   them. In a wild game, neither score is negative, and the two add up to 3 for each finished round.
+- **Hyphens.** An accepted guess is judged a second time, with every hyphen between two letters left
+  out of both errand and guess. It earns the better verdict, unless that reading would refuse it. If
+  only such hyphens set it apart from the errand, it always earns 3 points.
 
 Plurals and singulars go by their endings alone, and need three letters. So CAFE counts for CAVES,
 but AX doesn't for AXES. The proofs trust two lists in src/errand.stet: the little words, and the

@@ -61,3 +61,18 @@ test "a singular and its plural count as the same word" {
 
 expect not variants_of("MOSS").has("MOS")
 expect not variants_of("BUS").has("BU")
+
+test "the better of a guess's two readings counts, even if it's only partly right" {
+  expect parse("buy ice-cream").judge("sell icecream") == :partly_right
+  expect parse("buy icecream cones").judge("sell ice-cream") == :partly_right
+  expect parse("buy ice-cream").judge("cream-ice") == :partly_right
+}
+
+test "only a hyphen between two letters is left out" {
+  expect parse("buy ice{each("--", " -", "- ", "'-")}cream").judge("buy icecream") == :partly_right
+  expect parse("-play tic-tac-toe-").judge("-play tictactoe-") == :right
+}
+
+expect parse("buy icecream").judge("buy ice-cream") is none
+expect parse("so-me").judge("S-ome") == :right
+expect parse("so-me").judge("th-e") == :wrong
