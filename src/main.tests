@@ -968,3 +968,24 @@ test "a hyphen changes neither the forbidden words nor which guesses are refused
     expect points_earned("buy icecream") == 3
   })
 }
+
+test "single letters with full stops between them are one forbidden word" with scenarios {
+  with_wild_round("fix the T.V.", briefing => {
+    expect briefing.contains("Forbidden words: FIX, THE, TV\n")
+    expect send("ann", "write tv") == "! The letters from a1 to b1 spell TV, which is forbidden.\n"
+    expect is_accepted("telly")
+  })
+}
+
+test "single letters with full stops between them are one word to guess" with scenarios {
+  (chore, guess, points) = each(
+    ("fix the T.V.", "fix the tv", 3),
+    ("fix the T.V.", "fix the t.v.", 3),
+    ("fix the T.V.", "fix", 1),
+    ("fix the TV", "fix the t.v.", 3),
+  )
+  with_wild_round(chore, _ => {
+    expect deliver().contains("The errand has 2 key words.")
+    expect points_earned(guess) == points
+  })
+}
