@@ -33,6 +33,8 @@
 - One person may hold several seats, since there are no passwords and friends may share an address.
   So a snail can also sit as a guesser, and a flood from dozens of seats can disconnect others.
 - Little words are single letters and those listed in src/errand.stet. The rest are key words.
+- In an errand or a guess, single letters with only a full stop between them are one word. So "T.V."
+  and "T.V's" are TV, but "T. V." and "Ph.D." are two words each.
 - A key word is forbidden even inside a longer word. A little word is forbidden only whole, split or
   not. A row's end counts as a gap, so "bake a cake" forbids ABRACADABR/A.
 - A key word's regular plural or singular is both forbidden in the note and accepted in the guess.

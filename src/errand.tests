@@ -112,3 +112,8 @@ test "only single letters with just a full stop between them are joined" (
 
   expect words_in(text).map(word => word.text) == Set.of(words.filter(word => word != "")).keys()
 }
+
+expect words_in("'S.O.S.' the U.S.A.'s Ph.D. at 9 a.m.").map(word => word.text)
+  == ["SOS", "THE", "USA", "PH", "D", "AT", "AM"]
+
+expect parse("T.V.").key_word_count() == 1
