@@ -989,3 +989,34 @@ test "single letters with full stops between them are one word to guess" with sc
     expect points_earned(guess) == points
   })
 }
+
+test "a comment is no part of its errand, and is never shown" with scenarios {
+  with_wild_round("feed the cat # easy, 1 star, from Zoë", briefing => {
+    expect briefing.contains("errand: feed the cat\nForbidden words: FEED, THE, CAT\n")
+    expect is_accepted("easy")
+    _ = deliver()
+    expect send("bob", "guess feed the cat")
+      .contains("The errand was: feed the cat\nErrand done! 3 points.")
+  })
+}
+
+test "a # inside a word starts no comment" with scenarios {
+  with_wild_round("learn C# today", briefing => {
+    expect briefing.contains("errand: learn C# today\n")
+  })
+}
+
+test "a comment needn't be UTF-8, but can't stand in for a bad errand" with scenarios {
+  latin_zoe = concat(["Zo", [0xeb]])
+  (list, complaint) = each(
+    (concat(["the # cat"]), "line 1 of the list of errands: an errand needs a word"),
+    (
+      concat(["bake # from ", latin_zoe, "\nvisit ", latin_zoe]),
+      "line 2 of the list of errands: an errand may only",
+    ),
+  )
+  scenarios.run(main, autostart: false, files: [("list", list)], () => {
+    bad_list = scenarios.run_command("--listen 127.0.0.1:8090 --errands list")
+    expect bad_list.exit_code == 1 and bad_list.stderr.contains(complaint)
+  })
+}
