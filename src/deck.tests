@@ -20,3 +20,15 @@ expect parse("# nothing\n\n", 0) fails :empty
 expect parse("bake\n\nto the\n", 0) fails :bad_line(3, :no_key_word)
 expect parse("x".repeat(201), 0) fails :bad_line(1, :too_long)
 expect parse(standard_list, 0).errands.all(chore => chore.key_word_count() == 2)
+
+test "whatever a comment says, the list is dealt just as it is without it" (
+  remark: Text,
+  seed: u64,
+) {
+  line = each("feed the cat", "learn C# today", "ox ".repeat(66) + "go", "")
+  comment = "{each(" ", "\t", " \t ")}#{remark.replace("\n", "")}"
+  ending = each("\nbake", "\r\nbake")
+  var commented = parse("{line}{comment}{ending}{comment}", seed)
+  var plain = parse("{line}{ending}", seed)
+  for _ in 0..2 { expect commented.deal() == plain.deal() }
+}
