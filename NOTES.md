@@ -27,6 +27,7 @@
 10. A redeal gives nobody more time or points, and a refused one changes nothing.
 11. A guess that differs from the errand only by hyphens between letters earns 3 points if it's
     accepted.
+12. A comment on the list never changes an errand or reaches a player.
 
 ## Other rules
 - The host is whoever starts the server. One server holds one game at a time.
@@ -78,6 +79,8 @@
 - No errand repeats until the whole list has been dealt. The list is at most 1 MiB. An errand is at
   most 200 ASCII characters, with a key word and no digits. A bad list stops the server at its
   start.
+- A comment runs to its line's end, and may hold any text, even if it isn't UTF-8. It counts toward
+  the list's size, but not the errand's.
 - A name is 1 to 16 letters or digits, shown in lower case. A minute's silence before giving one
   closes the connection.
 - Once 75 seats are taken, an Internet address that holds 50 of them gets no more.

@@ -28,7 +28,7 @@ and nothing is encrypted or saved.
 
 | Option | Default | Meaning |
 |-|-|-|
-| `--errands FILE` | errands.txt, built in | Your list, with one errand on each line. A line that starts with `#` is skipped |
+| `--errands FILE` | errands.txt, built in | Your list, with one errand on each line. A `#` at a line's start, or after a space or a tab, begins a comment |
 | `--turns N` | 3 | How many times each team plays the villagers. A game of either kind has twice as many rounds |
 | `--snails N` | 3 | How many trails cross each note |
 | `--appetite N` | 4 | The most squares in one trail |
@@ -134,7 +134,8 @@ Only tested:
 - Which kind a plain `start` means, and telling everyone that a game was dropped.
 - That wild snails draw their starts and ties evenly, and afresh in each round.
 - Writing out a wild round's trails and scores, and naming the winner.
-- Reading the host's options and list, and dealing the errands, at a start or a redeal.
+- Reading the host's options and list, leaving out its comments, and dealing the errands, at a start
+  or a redeal.
 - Offering a redeal, announcing it, and telling the writer that a draft was dropped.
 - That a screen is shown whenever it changes, that talk goes to its audience, and that each queue
   reaches its connection.

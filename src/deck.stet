@@ -27,7 +27,7 @@ pub BadList is Shown {
 pub fn parse(list: Str, seed: u64) -> Deck {
   var errands = List<Errand>()
   for index, line in list.trim_prefix("\u{feff}").lines() {
-    text = line.trim()
+    text = without_comment(line).trim()
     if text.is_empty() or text.starts_with("#") { continue }
     errands.push(errand.parse(text) catch why { fail BadList.bad_line(index + 1, why) })
   }
@@ -35,6 +35,9 @@ pub fn parse(list: Str, seed: u64) -> Deck {
   if errands.is_empty() { fail BadList.empty }
   Deck { errands: Frozen.of(errands), rng: random.new(seed) }
 }
+
+// A # starts a comment after a space or a tab, and so not in "learn C# today".
+fn without_comment(line: Str) -> Str { line.cut_text(" #").0.cut_text("\t#").0 }
 
 // No errand comes up again until the whole list has been dealt.
 pub fn Deck.deal(edit self) -> Errand {

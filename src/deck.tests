@@ -10,8 +10,8 @@ test "the order depends on the seed" {
   expect one.deal() != other.deal()
 }
 
-test "an errand is its whole line" {
-  line = each("feed the cat, then the dog; don't dawdle! # really", "ox ".repeat(66) + "go")
+test "an errand with no comment is its whole line" {
+  line = each("feed the cat, then the dog; don't dawdle!# really", "ox ".repeat(66) + "go")
   var deck = parse("{line}\n", 0)
   expect deck.deal().text == line
 }

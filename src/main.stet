@@ -25,7 +25,8 @@ data Options is cli.Cli {
 fn main() {
   options = cli.read<Options>("snails")
   list = if options.errands is some(file) {
-    io.read_text(file.path(), max_list_size)
+    // A comment may be in any encoding. An errand is still refused unless it's ASCII.
+    io.read(file.path(), max_list_size).utf8_lossy()
   } else {
     deck.standard_list
   }
