@@ -1020,3 +1020,33 @@ test "a comment needn't be UTF-8, but can't stand in for a bad errand" with scen
     expect bad_list.exit_code == 1 and bad_list.stderr.contains(complaint)
   })
 }
+
+fn must_switch_from(team: Str) -> Text {
+  "! Each team needs 2 players. Someone on {team} has to type: switch\n"
+}
+
+test "four players in a lopsided team game are told to switch, and can then go on" with scenarios {
+  with_server(() => {
+    join(four)
+    post_first_note()
+    _ = send("bob", "done")
+    _ = send("cy", "guess feed cat")
+    _ = send("di", "switch")
+    for line in ["start", "start teams"] { expect send("di", line) == must_switch_from("Lettuce") }
+
+    _ = send("cy", "switch")
+    expect send("cy", "start").contains("Round 2 of 2: mail for Radish")
+    expect send("cy", "who") == "Lettuce (3 points): ann, di\nRadish (0 points): bob, cy\n"
+  })
+}
+
+test "in a new room, four players are told to switch, but three are offered a wild game"
+    with scenarios {
+  with_server(() => {
+    join(["ann", "bob", "cy"])
+    expect send("ann", "start") == "! Each team needs 2 players. Type: who   (or: start wild)\n"
+    join(["di"])
+    _ = send("ann", "switch")
+    expect send("ann", "start") == must_switch_from("Radish")
+  })
+}
