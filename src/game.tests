@@ -222,3 +222,37 @@ test "each round's writer may redeal, and takes just what the next round would h
     game.time_out()
   }
 }
+
+// Returns the refusal as players read it, or none if the round began.
+fn Game.try_start(edit self, kind: Kind) -> Text? {
+  @start_round(kind) catch why { return "{why}" }
+  none
+}
+
+test "however two or more are split, doing what a refused start says gets a round going" {
+  size = each(2..=7)
+  on_lettuce = each(0..=size)
+  var game = game_of_four()
+  if each(true, false) { game.play_round("feed cat", each(Kind.all)) }
+  for name in names[min(size, 4)..] { game.leave(name) }
+  while game.players.size < size { game.join("p{game.players.size}") }
+  for at, player in copy game.players {
+    if (player.team is :lettuce) != (at < on_lettuce) { game.switch_team(player.name) }
+  }
+
+  // An empty team needs two switches.
+  for _ in 0..2 {
+    advice = game.try_start(:teams) else return
+    if advice.ends_with("(or: start wild)") {
+      expect game.try_start(:wild) == none
+      return
+    }
+
+    mover = game.players.first_where(
+      player => advice.ends_with("on {player.team.title} has to type: switch")
+    ) else panic("nobody is told what to do: {advice}")
+    game.switch_team(copy mover.name)
+  }
+
+  expect game.try_start(:teams) == none
+}
