@@ -65,7 +65,9 @@
   drops it, and everyone is told. No start is accepted in a round, and a refused one changes
   nothing.
 - `start wild` is refused while a team game is unfinished and four or more are in the room, even if
-  one team is short. They can `switch`.
+  one team is short.
+- If a team is short and four or more are in the room, a team game's start is refused with the name
+  of the larger team, one of whom has to `switch`. With fewer, the refusal offers `start wild`.
 - A wild round's writer is whoever has waited longest, counted from when they joined or from the
   start of the last round that they wrote, in either kind of game.
 - A wild snail starts on random food. At each step it draws one of the nearest squares of food, and

@@ -131,7 +131,8 @@ Only tested:
 - That each player gets the right screen for the turn, and that the writer and the snails are shown
   the round's errand.
 - That the line of writers stays in order of who has waited longest, in either kind of game.
-- Which kind a plain `start` means, and telling everyone that a game was dropped.
+- Which kind a plain `start` means, the advice in a refused one, and telling everyone that a game
+  was dropped.
 - That wild snails draw their starts and ties evenly, and afresh in each round.
 - Writing out a wild round's trails and scores, and naming the winner.
 - Reading the host's options and list, leaving out its comments, and dealing the errands, at a start

@@ -108,6 +108,7 @@ pub type Refusal =
   | round_under_way
   | no_round
   | too_few_players
+  | lopsided(larger: Team)
   | alone
   | team_game_unfinished
   | writer_talking
@@ -118,6 +119,8 @@ pub Refusal is Shown {
       :round_under_way => "Wait until this round is over."
       :no_round => "No round is under way. Type: start"
       :too_few_players => "Each team needs {min_team_size} players. Type: who   (or: start wild)"
+      :lopsided(larger) =>
+        "Each team needs {min_team_size} players. Someone on {larger.title} has to type: switch"
       :alone => "A wild game needs {min_team_size} players."
       :team_game_unfinished => "There are enough players to finish the team game first. Type: who"
       :writer_talking => "The writer has to keep quiet until the round is over."
@@ -330,13 +333,15 @@ pub fn Game.start_round(edit self, kind: Kind) {
 
 fn Game.check_start(self, kind: Kind) {
   if @turn() is not none { fail Refusal.round_under_way }
+  has_enough_for_teams = @players.size >= 2 * min_team_size
   match kind {
-    :teams => if Team.all.any(team => @team_size(team) < min_team_size) {
+    :teams => if Team.all.first_where(team => @team_size(team) < min_team_size) is some(short) {
+      if has_enough_for_teams { fail Refusal.lopsided(short.other()) }
       fail Refusal.too_few_players
     }
     :wild => {
       if @players.size < min_team_size { fail Refusal.alone }
-      if @kind is :teams and @is_unfinished() and @players.size >= 2 * min_team_size {
+      if @kind is :teams and @is_unfinished() and has_enough_for_teams {
         fail Refusal.team_game_unfinished
       }
     }

@@ -48,7 +48,7 @@ test "a round needs two on each team, and teams are fixed while it lasts" {
   var game = game_of_four()
   expect game.play("ann", :done) fails Refusal.no_round
   game.switch_team("ann")
-  expect game.start_round(:teams) fails :too_few_players
+  expect game.start_round(:teams) fails :lopsided(:radish)
   game.switch_team("bob")
   game.start_round(:teams)
   expect game.switch_team("ann") fails :round_under_way
