@@ -1050,3 +1050,21 @@ test "in a new room, four players are told to switch, but three are offered a wi
     expect send("ann", "start") == must_switch_from("Radish")
   })
 }
+
+test "the end of a contraction isn't a single letter" with scenarios {
+  with_wild_round("iron a T-shirt", _ => {
+    expect is_accepted("don't crease top")
+    expect send("ann", "write t top")
+      == "! The letters from a1 to a1 spell T, which is forbidden.\n"
+  })
+}
+
+test "a little word can't begin in a contraction, but can't hide behind an apostrophe"
+    with scenarios {
+  with_wild_round("feed the cat", _ => {
+    expect is_accepted("isn't he hungry")
+    for (note, word) in [("t'he", "THE"), ("'the' puss", "THE"), ("cat's dish", "CAT")] {
+      expect send("ann", "write {note}").ends_with("spell {word}, which is forbidden.\n")
+    }
+  })
+}

@@ -26,6 +26,25 @@ test "a little word is refused when it stands by itself, split or not" {
   expect write("feed the cat", text) fails ForbiddenWord { spelling: "THE", .. }
 }
 
+test "an apostrophe is inside a word only between two letters of its row" {
+  text = each(
+    "x''the",
+    "the''x",
+    "1'the",
+    "x '/the",
+    "xxxxxxxxx'/the",
+    "xxxxxxxxxx/'the",
+    "______the'/x",
+    "_______the/'x",
+  )
+  expect write("feed the cat", text) fails ForbiddenWord { spelling: "THE", .. }
+}
+
+test "a little word can't begin or end at an apostrophe inside a word" {
+  text = each("o'the", "the'd", "______x'th/e", "t/he'd", "_____the'd")
+  expect write("feed the cat", text).page == grid.lay_out(text)
+}
+
 test "other words are allowed, even with a little word inside" {
   text = each("other pet", "them", "get help", "cart", "tac", "fed")
   expect write("feed the cat", text).page == grid.lay_out(text)
