@@ -122,7 +122,7 @@ spec fn avoids_word(page: Grid, word: Word) -> Bool {
 }
 
 // No run of squares spells the word, once all but its letters are left out. The exception is a
-// little word that's part of a longer one, as THE is of OTHER.
+// little word that's part of a longer one, as THE is of OTHER, or T of DON'T.
 spec fn avoids_spelling(page: Grid, spelling: Str, is_key: Bool) -> Bool {
   every end in 1..area + 1 {
     every start in 0..end {
@@ -136,6 +136,15 @@ spec fn avoids_spelling(page: Grid, spelling: Str, is_key: Bool) -> Bool {
 spec fn is_inside_word(page: Grid, index: Int) -> Bool {
   0 < index < area
     and (index - 1) / width == index / width
-    and 'A' <= page.marks[index - 1] <= 'Z'
-    and 'A' <= page.marks[index] <= 'Z'
+    and is_part_of_word(page, index - 1)
+    and is_part_of_word(page, index)
+}
+
+// The square has a letter, or an apostrophe between two letters of its row.
+spec fn is_part_of_word(page: Grid, index: Int) -> Bool {
+  page.marks.get(index) is some('A'..='Z')
+    or (page.marks.get(index) is some('\'')
+      and page.marks.get(index - 1) is some('A'..='Z')
+      and page.marks.get(index + 1) is some('A'..='Z')
+      and (index - 1) / width == (index + 1) / width)
 }
