@@ -37,7 +37,8 @@
 - In an errand or a guess, single letters with only a full stop between them are one word. So "T.V."
   and "T.V's" are TV, but "T. V." and "Ph.D." are two words each.
 - A key word is forbidden even inside a longer word. A little word is forbidden only whole, split or
-  not. A row's end counts as a gap, so "bake a cake" forbids ABRACADABR/A.
+  not. A row's end counts as a gap, so "bake a cake" forbids ABRACADABR/A. An apostrophe between two
+  letters of a row doesn't, so a little word can't begin or end there.
 - A key word's regular plural or singular is both forbidden in the note and accepted in the guess.
   They're found by their endings, so a few non-words count too, but nothing under three letters.
 - A note is checked in reading order, and then down each column, for key words alone. One column

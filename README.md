@@ -80,7 +80,7 @@ Proved, for every input, of each call that doesn't panic:
   errand's words, or a key word's regular plural or singular. Splitting the word with spaces,
   punctuation, digits or a row's end makes no difference. A key word counts in reading order or down
   one column, and a little word only in reading order. A little word is allowed inside a longer one,
-  as THE is in OTHER.
+  as THE is in OTHER, and T in DON'T.
 - **Trails.** A round has the game's number of snails and their appetite. In the snails' turn, a
   trail is accepted exactly when a snail is still hungry, the trail has at least one square and fits
   its appetite, and each square shares a side with the one before.

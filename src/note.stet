@@ -74,7 +74,16 @@ fn check_spelling(page: Grid, spelling: Str, is_key: Bool) fails ForbiddenWord {
 
 // Whether a word can begin or end just before this square.
 fn is_word_edge(page: Grid, index: Int) -> Bool {
-  index % width == 0 or not page.marks[index - 1].is_letter() or not page.marks[index].is_letter()
+  claim result == not is_inside_word(page, index)
+
+  index % width == 0 or not is_in_word(page, index - 1) or not is_in_word(page, index)
+}
+
+fn is_in_word(page: Grid, index: Int) -> Bool {
+  if page.marks[index] != '\'' { return page.marks[index].is_letter() }
+  0 < index % width < width - 1
+    and page.marks[index - 1].is_letter()
+    and page.marks[index + 1].is_letter()
 }
 
 fn check_columns(page: Grid, word: Word) fails ForbiddenWord {
