@@ -1,9 +1,6 @@
 # Notes
 
 ## Open questions
-- **What becomes of a draft that holds one of the new errand's words at a `redeal`?** It's dropped,
-  and the writer alone is told. Keeping every draft would let DOG be posted for "walk the dog",
-  against rule 1. Refusing the redeal would let a writer probe for the next round's errand.
 - **What does `s-ome` earn for the errand "so-me"?** 3 points, by rule 11. Without its hyphen such
   an errand has no key word, so the second reading would refuse every guess and leave this one with
   0. Only a guess that's the errand itself, but for hyphens and capitals, gets this exception.
@@ -78,7 +75,9 @@
 - A redeal takes the list's next errand, and the old one still counts as dealt. It's used up even if
   the same errand comes up again. Only the new errand's words are then forbidden, or earn points.
 - Everyone is told of a redeal, onlookers too, and the writer and the snails get their screens
-  again. The draft stays as it is, unless the new errand forbids it.
+  again.
+- A redeal drops a draft that the new errand forbids, and only the writer is told. Any other draft
+  stays as it is.
 - No errand repeats until the whole list has been dealt. The list is at most 1 MiB. An errand is at
   most 200 ASCII characters, with a key word and no digits. A bad list stops the server at its
   start.

@@ -73,6 +73,13 @@ Starting the other kind drops an unfinished game and its points. But `start wild
 team game is unfinished and four or more are in the room. In a wild game, `who` lists the teams
 below the score, so that you can arrange a team game.
 
+## Limits
+
+- A note may misspell a word, write it backward or bend it around a corner.
+- Only key words are judged, so "turn off the light" counts for "turn on the light".
+- A player who reconnects is a newcomer. They watch until the next round, and may be on the other
+  team.
+
 ## What's proved, and what's tested
 
 Proved, for every input, of each call that doesn't panic:
