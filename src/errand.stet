@@ -113,7 +113,6 @@ fn join_initials(capitals: [u8]) -> List<u8> {
 
   var kept = List<u8>()
   for at, byte in capitals {
-    invariant kept.is_ascii()
     invariant kept == range_list(0, at).filter_map(index => joined_at(capitals, index))
 
     is_joint =
@@ -221,8 +220,8 @@ fn variants_of(word: Str) -> List<Text> {
 
   // The table gives just the regular plurals, read in either direction.
   prove every variant: Text { variants.has(variant) == is_inflection(word, variant) } by {
-    endings_are_regular(word, variant)
-    endings_are_regular(variant, word)
+    endings_are_regular(word, variant)  // The word is the singular.
+    endings_are_regular(variant, word)  // The word is the plural.
   }
 
   // Without a least size, "bus" would forbid BU.
@@ -320,7 +319,6 @@ fn without_hyphens(sentence: [u8]) -> List<u8> {
 
   var kept = List<u8>()
   for at, byte in sentence {
-    invariant kept.is_ascii()
     invariant kept == range_list(0, at).filter_map(index => unhyphenated_at(sentence, index))
 
     is_inside =
