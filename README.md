@@ -39,8 +39,8 @@ and nothing is encrypted or saved.
 Connect with any line client, such as nc or telnet, and give a name. You join team Lettuce or team
 Radish. When each has two players, anyone can type `start teams` to begin a round.
 
-1. One villager gets a secret errand, and drafts a note without the errand's own words:
-   `write puss wants fish`. A `/` starts a row and `_` leaves a square blank. `done` posts it.
+1. One villager gets a secret errand, and drafts a note without the errand's own words, across or
+   down: `write puss wants fish`. A `/` starts a row and `_` leaves a square blank. `done` posts it.
 2. The other team are the snails, and know the errand too. Any of them can send a snail up, down
    and sideways across the note: `crawl b1 b2 c2`. The mail goes when every snail has eaten, or at
    `done`.
@@ -118,11 +118,12 @@ Proved, for every input, of each call that doesn't panic:
   writer's first of the round and the note hasn't been posted. It leaves the turn, the time left and
   the scores as they were, and keeps a draft exactly when the new errand allows it. A refused one
   leaves the game as it was, along with the errands to come.
-- **Points.** An accepted guess earns its side 3 points if it has all of the errand's key words, 1
-  if it has some, and otherwise none. A regular plural or singular counts as the word. A guess with
-  more key words than the errand is refused, even if it has them all, as "feed the big cat" is for
-  "feed the cat". Nothing else changes the players' points, until a new game or an empty room clears
-  them. In a wild game, neither score is negative, and the two add up to 3 for each finished round.
+- **Points.** Hyphens aside, an accepted guess earns its side 3 points if it has all of the errand's
+  key words, 1 if it has some, and otherwise none. A regular plural or singular counts as the word,
+  and "T.V." is the word TV. A guess with more key words than the errand is refused, even if it has
+  them all, as "feed the big cat" is for "feed the cat". Nothing else changes the players' points,
+  until a new game or an empty room clears them. In a wild game, neither score is negative, and the
+  two add up to 3 for each finished round.
 - **Hyphens.** An accepted guess is judged a second time, with every hyphen between two letters left
   out of both errand and guess. It earns the better verdict, unless that reading would refuse it. If
   only such hyphens set it apart from the errand, it always earns 3 points.
