@@ -1,10 +1,5 @@
 # Notes
 
-## Open questions
-- **What does `s-ome` earn for the errand "so-me"?** 3 points, by rule 11. Without its hyphen such
-  an errand has no key word, so the second reading would refuse every guess and leave this one with
-  0. Only a guess that's the errand itself, but for hyphens and capitals, gets this exception.
-
 ## Rules that must always hold
 1. A note that contains one of the errand's words is refused, even if the word is split by spaces,
    punctuation or the end of a row. No note is posted that has one of its errand's key words in
@@ -21,68 +16,66 @@
 7. Wild snails never stop hungry while food is left, and eat just the squares that the reveal lists.
 8. In a wild game, the two scores add up to 3 for each finished round, however it ended.
 9. Only the writer can change a round's errand, once at most, and never after the note is posted.
-10. A redeal gives nobody more time or points, and a refused one changes nothing.
-11. A guess that differs from the errand only by hyphens between letters earns 3 points if it's
-    accepted.
-12. A comment on the list never changes an errand or reaches a player.
+   Such a redeal gives nobody more time or points, and a refused one changes nothing.
+10. A guess that differs from the errand only by hyphens between letters earns 3 points if it's
+    accepted. That includes `s-ome` for "so-me", which has no key word without its hyphen.
+11. A comment on the list never changes an errand or reaches a player.
 
 ## Other rules
-- The host is whoever starts the server. One server holds one game at a time.
-- One person may hold several seats, since there are no passwords and friends may share an address.
-  So a snail can also sit as a guesser, and a flood from dozens of seats can disconnect others.
+
+### Words, notes and guesses
 - Little words are single letters and those listed in src/errand.stet. The rest are key words.
 - In an errand or a guess, single letters with only a full stop between them are one word. So "T.V."
   and "T.V's" are TV, but "T. V." and "Ph.D." are two words each.
-- A key word is forbidden even inside a longer word. A little word is forbidden only whole, split or
-  not. A row's end counts as a gap, so "bake a cake" forbids ABRACADABR/A. An apostrophe between two
-  letters of a row doesn't, so a little word can't begin or end there.
-- A key word's regular plural or singular is both forbidden in the note and accepted in the guess.
-  They're found by their endings, so a few non-words count too, but nothing under three letters.
-- A note is checked in reading order, and then down each column, for key words alone. One column
-  doesn't run on into the next. Digits split a word as punctuation does.
-- A note is 4 rows of 10 squares, in ASCII capitals, wrapped at spaces. It can't contain `~`.
-- Appetite counts squares, even blank or slimed ones, so spacing is a defense.
-- Snails eat punctuation too, and slime blank squares. Trails may cross or double back. A team's
-  snails belong to the whole team, whatever its size.
-- A guess is refused, and isn't used up, if it has no key word, more than the errand has, or a
-  character outside ASCII, such as a curly quote.
 - A hyphen splits words, both for what's forbidden and for counting key words. So "buy ice-cream" is
   refused as a guess for "buy icecream", which has only two.
+- A note is checked for forbidden words in reading order, and then down each column by itself.
+  Digits split a word as punctuation does. A key word is forbidden even inside a longer word. A
+  little word is forbidden only whole, split or not, and only in reading order. It can begin or end
+  at a row's end, so "bake a cake" forbids ABRACADABR/A, but not at an apostrophe between two letters
+  of a row.
+- A note is 4 rows of 10 squares, in ASCII capitals, wrapped at spaces. It can't contain `~`.
+- A guess is refused, and isn't used up, if it has no key word, more than the errand has, or a
+  character outside ASCII, such as a curly quote.
+
+### Snails
+- Appetite counts squares, even blank or slimed ones, so spacing is a defense. Snails eat
+  punctuation too, and slime blank squares. Trails may cross or double back.
+- A team's snails belong to the whole team, whatever its size.
+- At each step, a wild snail draws one of the nearest squares of food, and then one of the steps
+  toward it. The draws tell nothing about the order of the errands. Guessers may work out what they
+  can from the shape of the slime, such as that a lone slimed square wasn't blank.
+
+### Rounds and games
+- A start is refused during a round, and a refused one changes nothing. The word after `start` is
+  `wild` or `teams`, in capitals or not, and any other is refused. A game is unfinished from its
+  first round's start to its last round's end, and everyone is told if a start drops it. If a team
+  is short and four or more are in the room, the refusal names the larger team, one of whom has to
+  `switch`. With fewer, it offers `start wild`.
+- Newcomers join the smaller team, and a team's writers take turns. A player's wait to write counts
+  from when they joined or from the start of the last round that they wrote, in either kind of game.
 - During a round, talk reaches only those with the same role, the writer can't talk, and nobody can
-  switch teams. Someone who joins or reconnects only watches until the next round, and the
-  guessers aren't told of them until the reveal.
+  switch teams. Someone who joins only watches until the next round, and the guessers aren't told of
+  them until the reveal.
 - When time runs out, or all who could act have left, the round moves on: a draft is posted, and the
   remains are delivered. A round with no note or no guess earns the villagers nothing, and still
-  counts. Wild snails eat as soon as a note is posted, however that happens, and the guessers then
-  have a full turn.
-- Newcomers join the smaller team, and a team's writers take turns. A game can end in a draw, and
-  it's forgotten when the last player leaves.
-- Plain `start` means the kind of game last played, or a team game in a room that's new or has
-  emptied. The word after it is `wild` or `teams`, in capitals or not, and any other is refused.
-- A game is unfinished from its first round's start to its last round's end. Starting the other kind
-  drops it, and everyone is told. No start is accepted in a round, and a refused one changes
-  nothing.
-- `start wild` is refused while a team game is unfinished and four or more are in the room, even if
-  one team is short.
-- If a team is short and four or more are in the room, a team game's start is refused with the name
-  of the larger team, one of whom has to `switch`. With fewer, the refusal offers `start wild`.
-- A wild round's writer is whoever has waited longest, counted from when they joined or from the
-  start of the last round that they wrote, in either kind of game.
-- A wild snail starts on random food. At each step it draws one of the nearest squares of food, and
-  then one of the steps toward it. The draws tell nothing about the order of the errands.
-- Guessers may work out what they can from the shape of wild slime, such as that a lone slimed
-  square wasn't blank.
-- A redeal takes the list's next errand, and the old one still counts as dealt. It's used up even if
-  the same errand comes up again. Only the new errand's words are then forbidden, or earn points.
-- Everyone is told of a redeal, onlookers too, and the writer and the snails get their screens
-  again.
-- A redeal drops a draft that the new errand forbids, and only the writer is told. Any other draft
-  stays as it is.
+  counts. However a wild round's note is posted, the guessers then have a full turn.
+- After a redeal, the old errand still counts as dealt, and the writer and the snails get their
+  screens again. It's used up even if the same errand comes up. Only the writer is told if it drops
+  a draft.
+- A game can end in a draw, and it's forgotten when the last player leaves.
+
+### The list
 - No errand repeats until the whole list has been dealt. The list is at most 1 MiB. An errand is at
   most 200 ASCII characters, with a key word and no digits. A bad list stops the server at its
   start.
 - A comment runs to its line's end, and may hold any text, even if it isn't UTF-8. It counts toward
   the list's size, but not the errand's.
+
+### Connections
+- The host is whoever starts the server. One server holds one game at a time.
+- One person may hold several seats, since there are no passwords and friends may share an address.
+  So a snail can also sit as a guesser, and a flood from dozens of seats can disconnect others.
 - A name is 1 to 16 letters or digits, shown in lower case. A minute's silence before giving one
   closes the connection.
 - Once 75 seats are taken, an Internet address that holds 50 of them gets no more.
