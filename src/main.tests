@@ -1068,3 +1068,99 @@ test "a little word can't begin in a contraction, but can't hide behind an apost
     }
   })
 }
+
+test "a newcomer is greeted, and told how to start either kind of game" with scenarios {
+  with_server(() => {
+    expect receive("ann") == "_@/  SNAILS ATE THE MAIL  \\@_\nWhat's your name?\n"
+    expect send("ann", "ann") == """
+      * ann joined Lettuce.
+      When each team has 2 players, type: start   (or: help, who, switch)
+      Any 2 or more can play against wild snails. Type: start wild
+
+      """
+
+    expect send("ann", "who") == "Lettuce (0 points): ann\nRadish (0 points): (nobody)\n"
+    expect send("ann", "say \u{1b}[2J") == "! That line has a character that can't be shown.\n"
+  })
+}
+
+test "in each turn, every role is told what to do, and why a move is refused" with scenarios {
+  with_host("--turns 1", "feed the cat", () => {
+    join(four + ["ed"])
+    _ = send("ann", "start")
+    expect receive("bob").ends_with("You lurk in the mailbox while ann writes.\n")
+    join(["flo"])
+    skip_output(four + ["ed"])
+    expect send("flo", "say hi") == "<flo to the onlookers> hi\n"
+    for player in four + ["ed"] { expect receive(player) == "" }
+    expect send("ann", "write a~b")
+      == "! A note may have A to Z, digits and plain punctuation, but not ~.\n"
+    expect send("ann", "write a/b/c/d/e") == "! That takes 5 rows, and a note has 4 rows of 10.\n"
+
+    hungry = "\n_@/ _@/ _@/  Still hungry: 3 snails with an appetite of 4 squares.\n"
+    expect send("ann", "write puss\ndone").ends_with("{hungry}You can only watch.\n")
+    expect receive("bob").ends_with("{hungry}Type a trail, such as: crawl a1 b1 b2   (or: done)\n")
+    expect send("bob", "crawl") == "! A trail needs squares, as in: crawl a1 b1 b2\n"
+    for shown in [send("bob", "done"), receive("ann"), receive("di"), receive("flo")] {
+      expect shown.ends_with("\nWaiting for a guess from cy or ed.\n")
+    }
+
+    skip_output(["cy"])
+    expect send("cy", "done") == "! Make a guess first.\n"
+    expect send("cy", "guess “cat”")
+      == "! A guess may have A to Z, digits and plain punctuation, such as ' and \".\n"
+    expect send("ed", "guess wash cat").contains("\nPartly right. 1 point.\n")
+
+    _ = send("bob", "start\nwrite meow\ndone")
+    _ = send("ann", "done")
+    expect send("di", "guess feed the cat").ends_with("""
+      Lettuce (1 point): ann, cy, ed
+      Radish (3 points): bob, di, flo
+      Radish wins! For a new game, type: start
+
+      """)
+  })
+}
+
+fn forbidden(word: Str, first: Str, last: Str) -> Text {
+  "! The letters from {first} to {last} spell {word}, which is forbidden.\n"
+}
+
+test "of several forbidden words, a refusal names the errand's first, where it first appears"
+    with scenarios {
+  with_wild_round("feed the cat", _ => {
+    expect send("ann", "write cat the feed") == forbidden("FEED", "a2", "d2")
+    expect send("ann", "write the cat") == forbidden("THE", "a1", "c1")
+    expect send("ann", "write feeds") == forbidden("FEED", "a1", "d1")
+    for note in ["cx/ax/tx/sx", "c c/a a/t t"] {
+      expect send("ann", "write {note}") == forbidden("CAT", "a1", "a3")
+    }
+
+    // Any word in reading order comes before any word down a column.
+    expect send("ann", "write fx/ex/ex/d cat") == forbidden("CAT", "c4", "e4")
+  })
+}
+
+test "one errand may have a hyphen, a possessive, initials and a comment" with scenarios {
+  with_wild_round("re-tune the vicar's T.V.\t# 2 stars", briefing => {
+    expect briefing.contains("\nForbidden words: RE, TUNE, THE, VICAR, TV\n")
+    expect send("ann", "write _t/_./_v") == forbidden("TV", "b1", "b3")
+    expect send("ann", "write retune") == forbidden("RE", "a1", "b1")
+    expect deliver().contains("The errand has 4 key words.")
+    expect points_earned("retune vicars t.v.") == 3
+  })
+}
+
+test "a comment's line is no errand, but counts toward a bad line's number" with scenarios {
+  (list, complaint) = each(
+    ("\n# one\n  # two\n\t# three\n \t\n", "the list of errands is empty"),
+    (
+      "bake\n# next\n{"x".repeat(201)}\n",
+      "line 3 of the list of errands: an errand may have at most 200 characters",
+    ),
+  )
+  scenarios.run(main, autostart: false, files: [("list", list)], () => {
+    bad_list = scenarios.run_command("--listen 127.0.0.1:8090 --errands list")
+    expect bad_list.exit_code == 1 and bad_list.stderr.contains(complaint)
+  })
+}
