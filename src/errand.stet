@@ -1,34 +1,14 @@
 // An errand's words, and how close a guess comes to them.
 part proofs/errand
 
+import ./plural { is_variant, variants_of }
+
 const max_size = 200  // The right guess has to fit on a player's line.
 
 // These words and single letters don't have to be guessed. Any other word is a key word.
 const little_words: List<Text> = [
   "A", "AN", "AND", "AT", "BY", "FOR", "FROM", "HER", "HIS", "IN", "INTO", "IS", "IT", "MY", "OF",
   "OFF", "ON", "OR", "OUR", "OUT", "SOME", "THE", "THEIR", "TO", "UP", "WITH", "YOUR",
-]
-
-// How a singular's ending changes in the plural. A few non-words come out too, which does no harm.
-const endings: List<(Text, Text)> = [
-  ("", "S"),
-  ("Y", "IES"),
-  ("F", "VES"),
-  ("FE", "VES"),
-  ("S", "SES"),
-  ("X", "XES"),
-  ("Z", "ZES"),
-  ("Z", "ZZES"),
-  ("CH", "CHES"),
-  ("SH", "SHES"),
-  ("O", "OES"),
-]
-
-// By its ending, ROSES could be the plural of ROS, as BUSES is of BUS. These non-words would do
-// harm, by forbidding everyday words such as ACROSS.
-const false_singulars: List<Text> = [
-  "BAS", "CAS", "DOS", "FLO", "FUS", "HOS", "MUS", "NOS", "OBO", "POS", "RIS", "ROS", "SHO", "SLO",
-  "VAS",
 ]
 
 const between_words = ascii_set_where(c => not c.is_letter() and c != '\'')
@@ -200,56 +180,6 @@ spec fn is_well_formed(word: Word) -> Bool {
   not word.text.is_empty() and word.is_key == is_key_word(word.text) and every other: Text {
     word.variants.has(other) == (word.is_key and is_variant(word.text, other))
   }
-}
-
-// Returns the word's plural if it's singular, and its singular if it's plural.
-fn variants_of(word: Str) -> List<Text> {
-  claim every variant: Text { result.has(variant) == is_variant(word, variant) }
-
-  var variants = List<Text>()
-  for at, (singular, plural) in endings {
-    invariant every variant: Text {
-      variants.has(variant) == any index in 0..at { is_variant_by(index, word, variant) }
-    }
-
-    if word.strip_suffix(singular) is some(stem) { variants.push(stem + plural) }
-    if word.strip_suffix(plural) is some(stem) and not word.ends_with("SS") {
-      variants.push(stem + singular)
-    }
-  }
-
-  // The table gives just the regular plurals, read in either direction.
-  prove every variant: Text { variants.has(variant) == is_inflection(word, variant) } by {
-    endings_are_regular(word, variant)  // The word is the singular.
-    endings_are_regular(variant, word)  // The word is the plural.
-  }
-
-  // Without a least size, "bus" would forbid BU.
-  variants.filter(variant => variant.size >= 3 and not false_singulars.has(variant))
-}
-
-spec fn is_variant(word: [u8], other: [u8]) -> Bool {
-  is_inflection(word, other)
-    and other.size >= 3
-    and not false_singulars.any(text => text.bytes == other)
-}
-
-spec fn is_inflection(word: [u8], other: [u8]) -> Bool {
-  is_plural(word, other) or (is_plural(other, word) and not word.ends_with("SS"))
-}
-
-// The regular plurals of English. This doesn't read `endings`, so that a slip there is noticed.
-spec fn is_plural(one: [u8], many: [u8]) -> Bool {
-  many == one + "S"
-    or (many == one + "ES" and takes_es(one))
-    or (one.ends_with("Z") and many == one + "ZES")
-    or (one.ends_with("Y") and many == one[..one.size - 1] + "IES")
-    or (one.ends_with("F") and many == one[..one.size - 1] + "VES")
-    or (one.ends_with("FE") and many == one[..one.size - 2] + "VES")
-}
-
-spec fn takes_es(word: [u8]) -> Bool {
-  word.last() is some('S' | 'X' | 'Z' | 'O') or word.ends_with("CH") or word.ends_with("SH")
 }
 
 pub fn Errand.key_word_count(self) -> Int { @words.count(word => word.is_key) }

@@ -59,9 +59,6 @@ test "a singular and its plural count as the same word" {
   expect parse(many).judge(one) == :right
 }
 
-expect not variants_of("MOSS").has("MOS")
-expect not variants_of("BUS").has("BU")
-
 test "the better of a guess's two readings counts, even if it's only partly right" {
   expect parse("buy ice-cream").judge("sell icecream") == :partly_right
   expect parse("buy icecream cones").judge("sell ice-cream") == :partly_right

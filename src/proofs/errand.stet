@@ -1,20 +1,6 @@
 // Lemmas for errand.stet's claims.
 part of errand
 
-spec fn is_variant_by(index: Int, word: [u8], other: [u8]) -> Bool {
-  is_plural_by(index, word, other)
-    or (is_plural_by(index, other, word) and not word.ends_with("SS"))
-}
-
-spec fn is_plural_by(index: Int, one: [u8], many: [u8]) -> Bool {
-  (singular, plural) = endings.get(index) else return false
-  one.ends_with(singular) and many == one[..one.size - singular.size] + plural
-}
-
-proof fn endings_are_regular(one: [u8], many: [u8]) {
-  claim is_plural(one, many) == any index in 0..endings.size { is_plural_by(index, one, many) }
-}
-
 proof fn key_words_are_counted(sentence: [u8], words: [Word]) {
   require are_words_of(sentence, words)
   claim words.count(word => word.is_key) == key_words_of(sentence).size()
