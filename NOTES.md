@@ -24,7 +24,7 @@
 ## Other rules
 
 ### Words, notes and guesses
-- Little words are single letters and those listed in src/errand.stet. The rest are key words.
+- Little words are single letters and those listed in src/word.stet. The rest are key words.
 - In an errand or a guess, single letters with only a full stop between them are one word. So "T.V."
   and "T.V's" are TV, but "T. V." and "Ph.D." are two words each.
 - A hyphen splits words, both for what's forbidden and for counting key words. So "buy ice-cream" is

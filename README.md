@@ -129,8 +129,8 @@ Proved, for every input, of each call that doesn't panic:
   only such hyphens set it apart from the errand, it always earns 3 points.
 
 Plurals and singulars go by their endings alone, and need three letters. So CAFE counts for CAVES,
-but AX doesn't for AXES. The proofs trust two lists in src/errand.stet: the little words, and the
-false singulars that don't count, such as ROS for ROSES.
+but AX doesn't for AXES. The proofs trust two lists: the little words in src/word.stet, and
+the false singulars in src/plural.stet, such as ROS for ROSES.
 
 The proofs start at a move that has been handed to the game, and stop at a player's queue of output.
 Only tested:

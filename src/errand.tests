@@ -12,15 +12,6 @@ test "the longest errand keeps all of its words" {
   expect chore.judge(words[..66].join(" ")) == :partly_right
 }
 
-// The claims take the list of little words as given.
-test "these are the little words" {
-  little = """
-    a an and at by for from her his in into is it my of off on or our out some the their to up with
-    your
-    """
-  expect little_words.join(" ") == little.upper_ascii().replace("\n", " ")
-}
-
 expect parse("visit the café") fails :bad_character
 expect parse("buy 12 eggs") fails :bad_character
 expect parse("to the ...") fails :no_key_word
@@ -73,44 +64,5 @@ test "only a hyphen between two letters is left out" {
 expect parse("buy icecream").judge("buy ice-cream") is none
 expect parse("so-me").judge("S-ome") == :right
 expect parse("so-me").judge("th-e") == :wrong
-
-// What a sentence may have between two gaps, and the word that it counts as.
-table Piece     | typed: Str | word: Str {
-  t             | "t"        | "T"
-  s             | "S"        | "S"
-  ox            | "ox"       | "OX"
-  opening_quote | "'u"       | "U"
-  closing_quote | "v'"       | "V"
-  possessive    | "v's"      | "V"
-  contraction   | "i'd"      | "ID"
-}
-
-// No gap stands for a lone full stop, so that there are many.
-table Gap        | typed: Str {
-  space          | " "
-  hyphen         | "-"
-  two_stops      | ".."
-  stop_and_space | ". "
-}
-
-test "only single letters with just a full stop between them are joined" (
-  steps: List<(Piece, Gap?)>,
-) {
-  var text = "", words: List<Text> = [""]
-  for at, (piece, gap) in steps {
-    text.add(piece.typed + (gap?.typed else "."))
-    next = steps.get(at + 1)?.0
-    is_joined = gap is none
-      and piece is :t | :s | :opening_quote
-      and next is some(:t | :s | :closing_quote | :possessive)
-    words[words.size - 1].add(piece.word)
-    if not is_joined { words.push("") }
-  }
-
-  expect words_in(text).map(word => word.text) == Set.of(words.filter(word => word != "")).keys()
-}
-
-expect words_in("'S.O.S.' the U.S.A.'s Ph.D. at 9 a.m.").map(word => word.text)
-  == ["SOS", "THE", "USA", "PH", "D", "AT", "AM"]
 
 expect parse("T.V.").key_word_count() == 1

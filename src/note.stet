@@ -1,8 +1,9 @@
 // The rule that a note can't use its errand's own words.
 part proofs/note
 
-import ./errand { Errand, Word, is_key_word, runs_in, spelling_of }
+import ./errand { Errand }
 import ./grid { Column, Grid, Square, area, height, letters_in, width }
+import ./word { Word, is_key_word, runs_in, spelling_of }
 
 // A page that has been checked against its errand.
 pub type Note { pub readonly errand: Errand, pub readonly page: Grid }
