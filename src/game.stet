@@ -1,10 +1,10 @@
 // The players, their teams and the score, from one round to the next.
 import random { Rng }
 import ./deck { Deck }
-import ./errand { Verdict }
 import ./grid { Square }
 import ./round { Role, Round, View, are_remains }
 import ./snails { Snails }
+import ./verdict { Verdict, is_deserved }
 
 pub const min_team_size = 2  // A writer and a guesser.
 
@@ -432,7 +432,7 @@ pub fn Game.play(edit self, name: Str, move: Move) {
     team = @player(name).team
     @view(name) is some(:revealed(errand, _, some(guess)))
       and guess.text == text
-      and errand.deserves(text, guess.verdict)
+      and is_deserved(errand, text, guess.verdict)
       and match @kind {
         :teams => @score(team) == (old self).score(team) + points_for(guess.verdict)
         :wild => @village_score() == (old self).village_score() + points_for(guess.verdict)

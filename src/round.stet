@@ -2,10 +2,11 @@
 // private to this module, and only leave it through `view`.
 import random { Rng }
 import ./deck { Deck }
-import ./errand { Errand, Verdict }
+import ./errand { Errand }
 import ./grid { Grid, Square, slime }
 import ./note { Note }
 import ./snails { Snails, is_crossed }
+import ./verdict { Verdict, judge }
 import ./wild
 
 pub type Role = writer | snail | guesser | onlooker
@@ -180,12 +181,12 @@ pub fn Round.make_guess(edit self, role: Role, text: Str) -> Verdict {
   claim if role is not :guesser or old @stage is not :guessing { fails Refusal.not_your_turn }
   claim @note == old @note
   claim if role is :guesser and old @stage is :guessing {
-    succeeds == (text.is_ascii() and @errand.judge(text) is not none)
+    succeeds == (text.is_ascii() and judge(@errand, text) is not none)
   }
 
   if role is not :guesser or @stage is not :guessing { fail Refusal.not_your_turn }
   if not text.is_ascii() { fail Refusal.guess_character }
-  verdict = @errand.judge(text) else fail Refusal.guess_size(@errand.key_word_count())
+  verdict = judge(@errand, text) else fail Refusal.guess_size(@errand.key_word_count())
   @end_turn()
   @guess = Guess { text, verdict }
   verdict

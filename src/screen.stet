@@ -1,10 +1,11 @@
 // The words that players read.
 part proofs/screen
 
-import ./errand { Errand, Verdict }
+import ./errand { Errand }
 import ./game { Game, Player, Team, min_team_size }
 import ./grid { Grid, Square, picture }
 import ./round { Guess, Mail, Role, View }
+import ./verdict { Verdict }
 
 pub const help = """
   A villager writes a note about a secret errand, without using the errand's own words. The other

@@ -1,5 +1,5 @@
-// Lemmas for errand.stet's claims.
-part of errand
+// Lemmas for verdict.stet's claims.
+part of verdict
 
 proof fn verdict_goes_by_words(errand: [u8], words: [Word], guess: [u8]) {
   require are_words_of(errand, words)
