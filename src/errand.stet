@@ -1,5 +1,5 @@
 // What may be an errand.
-import ./word { Word, are_words_of, is_key_word, runs_in, spelling_of, words_in }
+import ./word { Word, are_words_of, count_key_words, is_key_word, runs_in, spelling_of, words_in }
 
 const max_size = 200  // The right guess has to fit on a player's line.
 
@@ -36,4 +36,4 @@ pub fn parse(text: Str) -> Errand {
   Errand { text, words }
 }
 
-pub fn Errand.key_word_count(self) -> Int { @words.count(word => word.is_key) }
+pub fn Errand.key_word_count(self) -> Int { count_key_words(@words) }

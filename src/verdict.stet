@@ -4,8 +4,8 @@ part proofs/verdict
 import ./errand { Errand }
 import ./plural { is_variant }
 import ./word {
-  Word, are_words_of, is_key_word, is_letter_at, key_words_are_counted, key_words_of, runs_in,
-  spelling_of, words_in,
+  Word, are_words_of, count_key_words, is_key_word, is_letter_at, is_well_formed,
+  key_words_are_counted, key_words_of, runs_in, spelling_of, words_in,
 }
 
 // How many of the errand's key words a guess has: all, some or none.
@@ -30,24 +30,38 @@ pub fn judge(errand: Errand, guess: Str) -> Verdict? {
   }
 
   proof key_words_are_counted(errand.text, errand.words)
-  as_typed = try compare(errand.text, guess)
-  (joined_errand, joined_guess) = (without_hyphens(errand.text), without_hyphens(guess))
-
-  // Comparing words would miss this for "so-me", which has no key word left once it's joined.
-  if joined_guess == joined_errand { return :right }
-  as_joined = compare(joined_errand, joined_guess) else return as_typed
-  if as_joined.points > as_typed.points { as_joined } else { as_typed }
+  proof verdict_goes_by_words(errand.text, errand.words, guess)
+  as_typed = try compare(errand.words, guess)
+  as_unhyphenated = compare_unhyphenated(errand.text, guess) else as_typed
+  if as_unhyphenated.points > as_typed.points { as_unhyphenated } else { as_typed }
 }
 
-fn compare(errand: [u8], guess: [u8]) -> Verdict? {
+// The second reading, with the hyphens left out of both. A guess is right if it's the same text,
+// even if that has no key word, as with "so-me". Any other guess goes by its words.
+fn compare_unhyphenated(errand: [u8], guess: [u8]) -> Verdict? {
   proved require errand.is_ascii(), guess.is_ascii()
-  claim (result is none) == not 1 <= key_words_of(guess).size() <= key_words_of(errand).size()
-  claim if result is some(verdict) { verdict == verdict_on(errand, guess) }
+  claim result == unhyphenated_verdict(errand, guess)
 
-  (words, guess_words) = (words_in(errand), words_in(guess))
-  proof key_words_are_counted(errand, words)
+  (bare_errand, bare_guess) = (without_hyphens(errand), without_hyphens(guess))
+  if bare_guess == bare_errand {
+    :right
+  } else {
+    words = words_in(bare_errand)
+    proof key_words_are_counted(bare_errand, words)
+    proof verdict_goes_by_words(bare_errand, words, bare_guess)
+    compare(words, bare_guess)
+  }
+}
+
+// Looks for each of the errand's key words in one reading of the guess.
+fn compare(words: [Word], guess: [u8]) -> Verdict? {
+  proved require guess.is_ascii(), every word in words { is_well_formed(word) }
+  claim (result is none) == not 1 <= key_words_of(guess).size() <= words.count(word => word.is_key)
+  claim if result is some(verdict) { verdict == verdict_by_words(words, guess) }
+
+  guess_words = words_in(guess)
   proof key_words_are_counted(guess, guess_words)
-  wanted = words.count(word => word.is_key)
+  wanted = count_key_words(words)
   guessed = guess_words.filter(word => word.is_key).map(word => word.text)
   if not 1 <= guessed.size <= wanted { return none }
 
@@ -63,7 +77,6 @@ fn compare(errand: [u8], guess: [u8]) -> Verdict? {
   }
 
   prove (found > 0) == any word in words { word.is_key and mentions(guess, word.text) }
-  proof verdict_goes_by_words(errand, words, guess)
   if found == wanted { :right } else if found > 0 { :partly_right } else { :wrong }
 }
 
@@ -84,19 +97,21 @@ fn without_hyphens(sentence: [u8]) -> List<u8> {
   kept
 }
 
+// The rest says what a guess deserves, for the claims.
+
 // The better of two verdicts: on the words as typed, and on the words without their hyphens, unless
 // the guess would then be refused.
 pub spec fn is_deserved(errand: Errand, guess: [u8], verdict: Verdict) -> Bool {
   opaque
 
-  (joined_errand, joined_guess) = (unhyphenated(errand.text), unhyphenated(guess))
-  is_joined_accepted = 1 <= key_words_of(joined_guess).size() <= key_words_of(joined_errand).size()
+  (bare_errand, bare_guess) = (unhyphenated(errand.text), unhyphenated(guess))
+  is_bare_accepted = 1 <= key_words_of(bare_guess).size() <= key_words_of(bare_errand).size()
   as_typed = verdict_on(errand.text, guess)
-  as_joined = if is_joined_accepted { verdict_on(joined_errand, joined_guess) } else { as_typed }
+  as_unhyphenated = if is_bare_accepted { verdict_on(bare_errand, bare_guess) } else { as_typed }
   verdict
-    == if as_typed is :right or as_joined is :right or joined_guess == joined_errand {
+    == if as_typed is :right or as_unhyphenated is :right or bare_guess == bare_errand {
       Verdict.right
-    } else if as_typed is :partly_right or as_joined is :partly_right {
+    } else if as_typed is :partly_right or as_unhyphenated is :partly_right {
       Verdict.partly_right
     } else {
       Verdict.wrong

@@ -16,6 +16,8 @@ pub data Word { text: Text, is_key: Bool, variants: List<Text> }
 
 pub fn Word.is_spelled(self, text: Str) -> Bool { @text == text or @variants.has(text) }
 
+pub fn count_key_words(words: [Word]) -> Int { words.count(word => word.is_key) }
+
 // Returns each word once. "Vicar's" counts as VICAR, and "T.V." as TV.
 pub fn words_in(sentence: [u8]) -> List<Word> {
   proved require sentence.is_ascii()
@@ -145,7 +147,7 @@ pub spec fn is_key_word(spelling: [u8]) -> Bool {
   spelling.size > 1 and not little_words.any(text => text.bytes == spelling)
 }
 
-spec fn is_well_formed(word: Word) -> Bool {
+pub spec fn is_well_formed(word: Word) -> Bool {
   not word.text.is_empty() and word.is_key == is_key_word(word.text) and every other: Text {
     word.variants.has(other) == (word.is_key and is_variant(word.text, other))
   }
