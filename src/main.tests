@@ -1,15 +1,30 @@
 // These tests run the real main on a simulated network and clock.
 import tasks
 import server/scenarios { checkpoint, close, send_sigterm, wait, write_bytes, write_bytes_until }
+import ./game { Kind }
+import ./screen { points_of }
+
+const two: [Str] = ["ann", "bob"]
 
 // Ann and cy join Lettuce, and bob and di join Radish.
 const four: [Str] = ["ann", "bob", "cy", "di"]
 
-fn with_server(scene: fn()) { with_host("--turns 1 --snails 2", "feed the cat\n", scene) }
+const short_game = "--turns 1 --snails 2"
 
-fn with_host(options: Str, list: Str, scene: fn()) {
+const out_of_turn = "! It isn't your turn to do that. Type: look\n"
+const too_few_for_teams = "! Each team needs 2 players. Type: who   (or: start wild)\n"
+
+fn forbidden(word: Str, first: Str, last: Str) -> Text {
+  "! The letters from {first} to {last} spell {word}, which is forbidden.\n"
+}
+
+// Runs the scene on a new server, once the players have joined in this order.
+fn with_server(players: [Str], options: Str = "", list: Str = "feed the cat\n", scene: fn()) {
   settings = "--listen 127.0.0.1:8090 --errands list {options}".words().list()
-  scenarios.run(main, settings: settings, files: [("list", list)], scene)
+  scenarios.run(main, settings: settings, files: [("list", list)], () => {
+    join(players)
+    scene()
+  })
 }
 
 // Types a line on the named connection, and returns all that it hasn't read yet.
@@ -39,9 +54,36 @@ fn join(players: [Str]) {
   skip_output(players)
 }
 
+// A round that has just begun, with one player for each part. The briefing is the writer's screen.
+data Round { writer: Text, snail: Text?, guesser: Text, briefing: Text }
+
+// Starts a team game's first round.
+fn start_team_round() -> Round {
+  Round { writer: "ann", snail: "bob", guesser: "cy", briefing: send("ann", "start") }
+}
+
+fn start_wild_round(writer: Str = "ann", guesser: Str = "bob") -> Round {
+  skip_output([guesser])
+  Round { writer, snail: none, guesser, briefing: send(writer, "start wild") }
+}
+
+type Stage = nibbling | guessing | over
+
+// Plays on from the writer's turn. A team's snails eat nothing, and the guess is "feed cat".
+// Returns the writer's screen at :nibbling, and after that the guesser's.
+fn Round.play_until(self, stage: Stage, note: Str = "x") -> Text {
+  posted = send(@writer, "write {note}\ndone")
+  if stage is :nibbling { return posted }
+  if @snail is some(snail) { _ = send(snail, "done") }
+  delivery = receive(@guesser)
+  if stage is :guessing { delivery } else { @guess("feed cat") }
+}
+
+// Returns the answer, which is the reveal unless the guess is refused.
+fn Round.guess(self, text: Str) -> Text { send(@guesser, "guess {text}") }
+
 test "players join, talk and leave" with scenarios {
-  with_server(() => {
-    join(["ann", "bob"])
+  with_server(two, () => {
     expect send("ann", "say hello\r") == "<ann> hello\n"
     expect receive("bob") == "<ann> hello\n"
 
@@ -53,8 +95,7 @@ test "players join, talk and leave" with scenarios {
 }
 
 test "a name has to be plain and free, and a dropped connection frees it" with scenarios {
-  with_server(() => {
-    join(["ann"])
+  with_server(["ann"], () => {
     connect(["other"])
     expect send("other", "<ann> hi").contains("! A name is 1 to 16")
     expect send("other", "ANN") == "! That name is taken.\nWhat's your name?\n"
@@ -65,7 +106,7 @@ test "a name has to be plain and free, and a dropped connection frees it" with s
 }
 
 test "of those who ask for a name at once, one gets it" with scenarios {
-  with_server(() => {
+  with_server([], () => {
     connect(["client-0", "client-1", "client-2"])
     replies = simulate(only: [], () => tasks.map_index(3, i => send("client-{i}", "ann")))
     expect replies.count(reply => reply.contains("* ann joined")) == 1
@@ -74,8 +115,7 @@ test "of those who ask for a name at once, one gets it" with scenarios {
 }
 
 test "a typo or a long line doesn't cost a player their seat" with scenarios {
-  with_server(() => {
-    join(["ann"])
+  with_server(["ann"], () => {
     expect send("ann", "sya hi") == "! That isn't a command. Type: help\n"
     expect send("ann", "say {"a".repeat(5000)}") == "! That line is too long.\n"
     expect send("ann", "\nsay hi") == "<ann> hi\n"
@@ -83,7 +123,7 @@ test "a typo or a long line doesn't cost a player their seat" with scenarios {
 }
 
 test "a name has 1 to 16 characters, and a line at most 512 bytes" with scenarios {
-  with_server(() => {
+  with_server([], () => {
     connect(["ann"])
     for name in ["", "x".repeat(17)] { expect send("ann", name).contains("! A name is 1 to 16") }
     expect send("ann", "x".repeat(16)).contains("* {"x".repeat(16)} joined")
@@ -93,8 +133,7 @@ test "a name has 1 to 16 characters, and a line at most 512 bytes" with scenario
 }
 
 test "a minute's silence closes a connection only if it has no name" with scenarios {
-  with_server(() => {
-    join(["ann"])
+  with_server(["ann"], () => {
     _ = receive("mute")
     wait(58s)
     expect receive("mute") == ""
@@ -106,8 +145,7 @@ test "a minute's silence closes a connection only if it has no name" with scenar
 }
 
 test "a shutdown says goodbye, and doesn't wait for idle players" with scenarios {
-  with_server(() => {
-    join(["ann"])
+  with_server(["ann"], () => {
     since = checkpoint()
     send_sigterm()
     expect since.exit_codes() == [0]
@@ -117,8 +155,7 @@ test "a shutdown says goodbye, and doesn't wait for idle players" with scenarios
 }
 
 test "newcomers join the smaller team, and may switch" with scenarios {
-  with_server(() => {
-    join(four)
+  with_server(four, () => {
     expect send("di", "switch") == "* di switched to Lettuce.\n"
     expect send("di", "who") == "Lettuce (0 points): ann, cy, di\nRadish (0 points): bob\n"
     connect(["eve"])
@@ -126,11 +163,19 @@ test "newcomers join the smaller team, and may switch" with scenarios {
   })
 }
 
-test "the server doesn't start with a bad list or a bad option" with scenarios {
-  scenarios.run(main, autostart: false, files: [("list", "bake\nto the\n")], () => {
+fn expect_bad_list(list: [u8], complaint: Str) {
+  scenarios.run(main, autostart: false, files: [("list", list)], () => {
     bad_list = scenarios.run_command("--listen 127.0.0.1:8090 --errands list")
-    expect bad_list.exit_code == 1
-    expect bad_list.stderr.contains("line 2 of the list of errands: an errand needs a word")
+    expect bad_list.exit_code == 1 and bad_list.stderr.contains(complaint)
+  })
+}
+
+test "the server doesn't start with a bad list" with scenarios {
+  expect_bad_list("bake\nto the\n", "line 2 of the list of errands: an errand needs a word")
+}
+
+test "the server doesn't start with a missing list or a bad option" with scenarios {
+  scenarios.run(main, autostart: false, () => {
     expect scenarios.run_command("--listen 127.0.0.1:8090 --errands missing").exit_code == 1
     expect scenarios.run_command("--listen 127.0.0.1:8090 --appetite 0").exit_code == 2
   })
@@ -138,8 +183,7 @@ test "the server doesn't start with a bad list or a bad option" with scenarios {
 
 test "the host's options and errand are the ones that are played" with scenarios {
   chore = "Take the vicar's three geese to market, and bring back a box"
-  with_host("--turns 4 --snails 2 --appetite 1 --time 45s", chore, () => {
-    join(four)
+  with_server(four, options: "--turns 4 --snails 2 --appetite 1 --time 45s", list: chore, () => {
     briefing = send("ann", "start")
     expect briefing.contains("Round 1 of 8: mail for Lettuce, 45s left")
     expect briefing.contains("errand: {chore}\n")
@@ -175,16 +219,11 @@ test "with no options, each start of the server deals the standard list afresh" 
   })
 }
 
-// Starts the first round, in which ann writes for cy, and leaves her note to the snails.
-fn post_first_note() { _ = send("ann", "start\nwrite puss wants fish\ndone") }
-
 test "a whole game is played, scored and won" with scenarios {
-  with_server(() => {
-    join(four)
+  with_server(four, options: short_game, () => {
     expect send("ann", "start").contains("errand: feed the cat\nForbidden words: FEED, THE, CAT\n")
     expect receive("bob").contains("You're a snail. The secret errand: feed the cat")
-    expect send("ann", "write my c.a t")
-      == "! The letters from d1 to h1 spell CAT, which is forbidden.\n"
+    expect send("ann", "write my c.a t") == forbidden("CAT", "d1", "h1")
     _ = send("ann", "write puss wants fish\ndone")
     expect receive("bob").contains("1 | P U S S   W A N T S |")
     expect send("bob", "crawl a1 c1").starts_with("! A snail can't get from a1 to c1.")
@@ -241,8 +280,7 @@ test "a whole game is played, scored and won" with scenarios {
 }
 
 test "every line gets an answer, even if it changes nothing" with scenarios {
-  with_server(() => {
-    join(four)
+  with_server(four, () => {
     _ = send("ann", "start\nwrite puss")
     expect send("ann", "write PUSS").contains("1 | P U S S ")
     expect send("ann", "look").contains("1 | P U S S ")
@@ -251,9 +289,8 @@ test "every line gets an answer, even if it changes nothing" with scenarios {
 }
 
 test "players who crawl at once share the same two snails" with scenarios {
-  with_server(() => {
-    join(four)
-    post_first_note()
+  with_server(four, options: short_game, () => {
+    _ = start_team_round().play_until(:nibbling, "puss wants fish")
     simulate(only: [], () => {
       _ = tasks.map(
         [("bob", "crawl a1\ncrawl b1"), ("di", "crawl a2\ncrawl b2")],
@@ -266,10 +303,8 @@ test "players who crawl at once share the same two snails" with scenarios {
 }
 
 test "of two guesses at once, only one is scored" with scenarios {
-  with_server(() => {
-    join(four + ["eve"])
-    post_first_note()
-    _ = send("bob", "done")
+  with_server(four + ["eve"], () => {
+    _ = start_team_round().play_until(:guessing)
     replies =
       simulate(only: [], () => tasks.map(["cy", "eve"], player => send(player, "guess feed cat")))
     expect replies.count(reply => reply.contains("! No round is under way.")) == 1
@@ -278,12 +313,11 @@ test "of two guesses at once, only one is scored" with scenarios {
 }
 
 test "the game goes on when the writer's connection drops" with scenarios {
-  with_server(() => {
-    join(four)
+  with_server(four, options: short_game, () => {
     _ = send("cy", "start")
     close("ann")
     expect receive("cy").contains("No note was written.")
-    expect send("cy", "start") == "! Each team needs 2 players. Type: who   (or: start wild)\n"
+    expect send("cy", "start") == too_few_for_teams
     join(["ann"])
     expect send("ann", "start").contains("Round 2 of 2: mail for Radish")
     close("bob")
@@ -292,9 +326,8 @@ test "the game goes on when the writer's connection drops" with scenarios {
 }
 
 test "during a round, nobody can tell a guesser the errand" with scenarios {
-  with_server(() => {
-    join(four + ["eve"])
-    post_first_note()
+  with_server(four + ["eve"], () => {
+    _ = start_team_round().play_until(:nibbling, "puss wants fish")
     connect(["flo"])
     expect send("flo", "flo").contains("You'll play from the next round.")
     skip_output(four + ["eve"])
@@ -310,15 +343,12 @@ test "during a round, nobody can tell a guesser the errand" with scenarios {
 }
 
 test "a guesser or an onlooker can't fish for the errand by writing" with scenarios {
-  with_server(() => {
-    join(four)
-    _ = send("ann", "start")
+  with_server(four, () => {
+    _ = start_team_round()
     join(["eve"])
     for (player, move) in [("ann", "write puss\ndone"), ("bob", "done"), ("cy", "guess pet")] {
       skip_output(["cy", "eve"])
-      for fisher in ["cy", "eve"] {
-        expect send(fisher, "write dog cat pig") == "! It isn't your turn to do that. Type: look\n"
-      }
+      for fisher in ["cy", "eve"] { expect send(fisher, "write dog cat pig") == out_of_turn }
 
       _ = send(player, move)
     }
@@ -326,9 +356,8 @@ test "a guesser or an onlooker can't fish for the errand by writing" with scenar
 }
 
 test "when time is up, a round moves on with what has been done" with scenarios {
-  with_server(() => {
-    join(four)
-    _ = send("ann", "start")
+  with_server(four, options: short_game, () => {
+    _ = start_team_round()
     skip_output(four)
     wait(115s)
 
@@ -350,9 +379,8 @@ test "when time is up, a round moves on with what has been done" with scenarios 
 }
 
 test "coming and going doesn't buy more time" with scenarios {
-  with_server(() => {
-    join(four)
-    _ = send("ann", "start")
+  with_server(four, () => {
+    _ = start_team_round()
     wait(60s)
     join(["eve"])
     close("eve")
@@ -362,8 +390,7 @@ test "coming and going doesn't buy more time" with scenarios {
 }
 
 test "after a burst of 20, lines are handled at 5 a second" with scenarios {
-  with_server(() => {
-    join(["ann"])
+  with_server(["ann"], () => {
     since = checkpoint()
     var heard = send("ann", "say hi\n".repeat(70))
     expect heard.count("<ann>") == 20
@@ -373,8 +400,7 @@ test "after a burst of 20, lines are handled at 5 a second" with scenarios {
 }
 
 test "a flood is slowed down, and a player who stops reading is dropped" with scenarios {
-  with_server(() => {
-    join(["ann", "deaf"])
+  with_server(["ann", "deaf"], () => {
     flood = "say {"x".repeat(500)}\n".repeat(100)
     var heard = send("ann", flood)
     expect heard.count("<ann>") < 30
@@ -392,9 +418,8 @@ test "a flood is slowed down, and a player who stops reading is dropped" with sc
 }
 
 test "a player called 20s doesn't set off the clock's warning by leaving" with scenarios {
-  with_server(() => {
-    join(four)
-    _ = send("ann", "start")
+  with_server(four, () => {
+    _ = start_team_round()
     join(["20s"])
     _ = receive("ann")
     wait(101s)
@@ -405,9 +430,8 @@ test "a player called 20s doesn't set off the clock's warning by leaving" with s
 }
 
 test "a writer can't tell the guessers the errand by coming back under a new name" with scenarios {
-  with_server(() => {
-    join(four)
-    post_first_note()
+  with_server(four, () => {
+    _ = start_team_round().play_until(:nibbling, "puss wants fish")
     close("ann")
     join(["feedthecat"])
     _ = send("feedthecat", "quit")
@@ -424,9 +448,8 @@ test "a writer can't tell the guessers the errand by coming back under a new nam
 
 test "a player who is being slowed down isn't dropped for what others say meanwhile"
     with scenarios {
-  with_server(() => {
-    talkers = List.filled_by(7, number => "talker{number}")
-    join(["ann"] + talkers.map(name => name[..]))
+  talkers = List.filled_by(7, number => "talker{number}")
+  with_server(["ann"] + talkers.map(name => name[..]), () => {
     _ = send("ann", "who\n".repeat(21))
 
     var heard = ""
@@ -448,8 +471,7 @@ table Input   | typed: Text {
 
 test "whatever a player has sent, what's said to them goes out at once" with scenarios {
   inputs = [each(Input.all), each(Input.all)]
-  with_server(() => {
-    join(["ann", "bob"])
+  with_server(two, () => {
     for input in inputs { _ = write_bytes("ann", input.typed, 10ms) }
     (_, heard) = tasks.all(() => send("bob", "say hi"), () => write_bytes("ann", "", 10ms))
     expect heard.bytes().contains("<bob> hi\n")
@@ -462,8 +484,7 @@ fn visit(client: Str, lines: Str) -> Text {
 }
 
 test "reconnecting doesn't get a flooder a new burst" with scenarios {
-  with_server(() => {
-    join(["ann"])
+  with_server(["ann"], () => {
     since = checkpoint()
     for number in 0..10 {
       _ = visit("pest{number}", "pest{number}\n{"say hi\n".repeat(19)}")
@@ -477,8 +498,7 @@ test "reconnecting doesn't get a flooder a new burst" with scenarios {
 test "a connection gets 5 lines for each second of its life, whatever they are" with scenarios {
   bad_names = "{each("", "ann", "?")}\n".repeat(each(0, 10))
   lines = "{each("", "who", "?", "x".repeat(513))}\n".repeat(each(0, 10))
-  with_server(() => {
-    join(["ann"])
+  with_server(["ann"], () => {
     typed = "{bad_names}pest\n{lines}"
     since = checkpoint()
     expect visit("pest", typed).ends_with("Goodbye.\n")
@@ -495,7 +515,7 @@ fn listed_trails(shown: Str) -> Text {
 }
 
 test "the lobby, help and the refusal for short teams offer a wild game" with scenarios {
-  with_server(() => {
+  with_server([], () => {
     connect(["ann"])
     for line in ["ann", "help", "start", "start teams"] {
       expect send("ann", line).contains("start wild")
@@ -504,11 +524,10 @@ test "the lobby, help and the refusal for short teams offer a wild game" with sc
 }
 
 test "two players play a whole wild game, and start another" with scenarios {
-  with_host("--turns 1 --snails 1", "feed the cat", () => {
-    join(["ann"])
+  with_server(["ann"], options: "--turns 1 --snails 1", () => {
     expect send("ann", "start wild") == "! A wild game needs 2 players.\n"
     join(["bob"])
-    expect send("bob", "start") == "! Each team needs 2 players. Type: who   (or: start wild)\n"
+    expect send("bob", "start") == too_few_for_teams
     expect send("bob", "start wild").starts_with("\n--- Round 1 of 2: mail for the village, 120s")
     _ = send("ann", "write p__s\ndone")
     expect receive("bob") == """
@@ -526,7 +545,7 @@ test "two players play a whole wild game, and start another" with scenarios {
 
       """
 
-    expect send("bob", "crawl a2") == "! It isn't your turn to do that. Type: look\n"
+    expect send("bob", "crawl a2") == out_of_turn
     shown = send("bob", "guess feed cat")
     expect shown.ends_with(wild_scores(3, "ann, bob", 0) + "For the next round, type: start\n")
     expect listed_trails(shown) is "Snail 1: a1 b1 c1 d1" | "Snail 1: d1 c1 b1 a1"
@@ -543,11 +562,8 @@ test "two players play a whole wild game, and start another" with scenarios {
 }
 
 test "three players may drop a team game for a wild one, but four may not" with scenarios {
-  with_host("", "feed the cat", () => {
-    join(four)
-    post_first_note()
-    _ = send("bob", "done")
-    _ = send("cy", "guess feed cat")
+  with_server(four, () => {
+    _ = start_team_round().play_until(:over)
     skip_output(four)
     expect send("ann", "start wild")
       == "! There are enough players to finish the team game first. Type: who\n"
@@ -565,10 +581,8 @@ test "three players may drop a team game for a wild one, but four may not" with 
 }
 
 test "a wild game is dropped for a team game only once there are teams" with scenarios {
-  with_host("", "feed the cat", () => {
-    join(["ann", "bob", "cy"])
-    _ = send("ann", "start wild\nwrite x\ndone")
-    _ = send("bob", "guess feed cat")
+  with_server(["ann", "bob", "cy"], () => {
+    _ = start_wild_round().play_until(:over)
     expect send("bob", "start teams").starts_with("! Each team needs 2 players.")
     expect send("bob", "start tame") == "! Type it like this: start wild   (or: start teams)\n"
     expect send("bob", "look").contains(wild_scores(3, "ann, bob, cy", 0))
@@ -589,25 +603,19 @@ test "a wild game is dropped for a team game only once there are teams" with sce
   })
 }
 
-// Returns the delivery and the reveal, as the guesser sees them.
-fn play_wild_round(writer: Str, guesser: Str, note: Str) -> (Text, Text) {
-  skip_output([guesser])
-  _ = send(writer, "start wild\nwrite {note}\ndone")
-  (receive(guesser), send(guesser, "guess feed cat"))
-}
-
 test "wild snails vary from round to round, and from one start of the server to the next"
     with scenarios {
-  with_host("--snails 1", "feed the cat", () => {
+  with_server([], options: "--snails 1", () => {
     var histories = Set<List<Bool>>()
     for _ in 0..2 {
-      join(["ann", "bob"])
+      join(two)
       var history = List<Bool>()
       for number in 0..24 {
-        (delivery, shown) = play_wild_round(four[number % 2], four[1 - number % 2], "p___s")
+        round = start_wild_round(two[number % 2], two[1 - number % 2])
+        delivery = round.play_until(:guessing, "p___s")
         has_kept_s = delivery.contains("1 | ~ ~ ~ ~ S   ")
         expect has_kept_s or delivery.contains("1 | P ~ ~ ~ ~   ")
-        expect listed_trails(shown)
+        expect listed_trails(round.guess("feed cat"))
           == if has_kept_s { "Snail 1: a1 b1 c1 d1" } else { "Snail 1: e1 d1 c1 b1" }
         history.push(has_kept_s)
       }
@@ -615,7 +623,7 @@ test "wild snails vary from round to round, and from one start of the server to 
       expect history.has(true) and history.has(false)
       histories.add(history)
       scenarios.kill()
-      for player in ["ann", "bob"] { close(player) }
+      for player in two { close(player) }
       scenarios.start([])
     }
 
@@ -624,23 +632,22 @@ test "wild snails vary from round to round, and from one start of the server to 
 }
 
 test "the reveal lists just the snails that ate, in order" with scenarios {
-  with_host("", "feed the cat", () => {
-    join(["ann", "bob"])
-    expect listed_trails(play_wild_round("ann", "bob", "x").1) == "Snail 1: a1"
+  with_server(two, () => {
+    expect listed_trails(start_wild_round().play_until(:over)) == "Snail 1: a1"
 
-    (delivery, shown) = play_wild_round("bob", "ann", "_")
-    expect delivery.count(" |                     |") == 4 and listed_trails(shown) == ""
+    blank = start_wild_round("bob", "ann")
+    expect blank.play_until(:guessing, "_").count(" |                     |") == 4
+    expect listed_trails(blank.guess("feed cat")) == ""
 
     expect listed_trails(
-      play_wild_round("ann", "bob", "p___s").1
+      start_wild_round().play_until(:over, "p___s")
     ) is "Snail 1: a1 b1 c1 d1\nSnail 2: e1" | "Snail 1: e1 d1 c1 b1\nSnail 2: a1"
   })
 }
 
 test "the clock posts a wild note, and the guessers then get a full turn" with scenarios {
-  with_host("--turns 1 --time 2s", "feed the cat", () => {
-    join(["ann", "bob"])
-    _ = send("ann", "start wild")
+  with_server(two, options: "--turns 1 --time 2s", () => {
+    _ = start_wild_round()
     wait(3s)
     expect receive("ann").contains(wild_scores(0, "ann, bob", 3))
 
@@ -657,9 +664,8 @@ test "the clock posts a wild note, and the guessers then get a full turn" with s
 }
 
 test "a wild round goes on without its writer, and a newcomer waits for the next" with scenarios {
-  with_host("", "feed the cat", () => {
-    join(["ann", "bob", "cy"])
-    _ = send("ann", "start wild")
+  with_server(["ann", "bob", "cy"], () => {
+    _ = start_wild_round()
     skip_output(["bob", "cy"])
     expect send("ann", "say cat") == "! The writer has to keep quiet until the round is over.\n"
     _ = send("bob", "say ready?")
@@ -676,7 +682,7 @@ test "a wild round goes on without its writer, and a newcomer waits for the next
         == "Villagers (0 points): bob, cy\nWild snails (0 points)\nLettuce: cy\nRadish: bob\n"
     }
 
-    expect send("di", "guess feed cat") == "! It isn't your turn to do that. Type: look\n"
+    expect send("di", "guess feed cat") == out_of_turn
     expect send("cy", "guess walk dog").contains(wild_scores(0, "bob, cy, di", 3))
     for writer in ["bob", "cy", "di"] {
       expect send(writer, "start").ends_with("Type: write YOUR NOTE\n")
@@ -687,9 +693,8 @@ test "a wild round goes on without its writer, and a newcomer waits for the next
 
 test "a wild game that loses its only guesser waits for another, and keeps its score"
     with scenarios {
-  with_server(() => {
-    join(["ann", "bob"])
-    _ = send("ann", "start wild\nwrite x\ndone")
+  with_server(two, options: short_game, () => {
+    _ = start_wild_round().play_until(:guessing)
     close("bob")
     expect receive("ann").contains(wild_scores(0, "ann", 3))
     expect send("ann", "start") == "! A wild game needs 2 players.\n"
@@ -707,9 +712,8 @@ test "a wild game that loses its only guesser waits for another, and keeps its s
 }
 
 test "of those who start different kinds at once, one gets their game" with scenarios {
-  with_server(() => {
-    join(four)
-    _ = play_wild_round("ann", "bob", "x")
+  with_server(four, options: short_game, () => {
+    _ = start_wild_round().play_until(:over)
     skip_output(four)
     starts = [("ann", "start wild"), ("bob", "start teams"), ("cy", "start")]
     replies = simulate(only: [], () => tasks.map(starts, ((player, line)) => send(player, line)))
@@ -723,23 +727,22 @@ test "of those who start different kinds at once, one gets their game" with scen
 
 const two_errands = "feed the cat\nwalk the dog"
 const took_errand = "* ann took a new errand.\n"
-const out_of_turn = "! It isn't your turn to do that. Type: look\n"
 const second_try = "! You've already had a new errand this round.\n"
 
-// Has ann start a game on `two_errands`. Returns the errand that's dealt, and then the other.
-fn start_with_spare(players: [Str], kind: Str) -> (Text, Text) {
-  is_cat_first = send("ann", "start {kind}").contains("feed the cat")
+// Starts a round on `two_errands`, and returns it with the errand that's dealt and then the other.
+fn start_with_spare(players: [Str], kind: Kind) -> (Round, Text, Text) {
+  round = if kind is :wild { start_wild_round() } else { start_team_round() }
   skip_output(players)
-  if is_cat_first { ("feed the cat", "walk the dog") } else { ("walk the dog", "feed the cat") }
+  (cat, dog) = ("feed the cat", "walk the dog")
+  if round.briefing.contains(cat) { (round, cat, dog) } else { (round, dog, cat) }
 }
 
 fn animal_in(chore: Str) -> Str { chore.trim_prefix("feed the ").trim_prefix("walk the ") }
 
 test "all are told of a redeal, but only the writer and the snails see the new errand"
     with scenarios {
-  with_host("", two_errands, () => {
-    join(four)
-    (first, spare) = start_with_spare(four, "teams")
+  with_server(four, list: two_errands, () => {
+    (round, first, spare) = start_with_spare(four, :teams)
     join(["eve"])
     skip_output(four)
     for shown in [send("ann", "redeal"), receive("bob"), receive("di")] {
@@ -749,17 +752,15 @@ test "all are told of a redeal, but only the writer and the snails see the new e
 
     for player in ["cy", "eve"] { expect receive(player) == took_errand }
 
-    _ = send("ann", "write x\ndone")
-    _ = send("bob", "done")
-    shown = send("cy", "guess {spare.replace("the ", "")}")
+    _ = round.play_until(:guessing)
+    shown = round.guess(spare.replace("the ", ""))
     expect shown.contains("The errand was: {spare}\n") and shown.contains("Lettuce (3 points)")
   })
 }
 
 test "after a redeal, the old errand may be written and earns nothing" with scenarios {
-  with_host("", two_errands, () => {
-    join(four)
-    (first, _) = start_with_spare(four, "teams")
+  with_server(four, list: two_errands, () => {
+    (_, first, _) = start_with_spare(four, :teams)
     _ = send("ann", "redeal")
     expect send("ann", "write {animal_in(first)}\ndone").contains("The note is in the mailbox.")
     _ = send("bob", "done")
@@ -769,9 +770,8 @@ test "after a redeal, the old errand may be written and earns nothing" with scen
 }
 
 test "a draft outlasts a redeal, and can be posted" with scenarios {
-  with_host("", two_errands, () => {
-    join(["ann", "bob"])
-    (_, spare) = start_with_spare(["ann", "bob"], "wild")
+  with_server(two, list: two_errands, () => {
+    (_, _, spare) = start_with_spare(two, :wild)
     _ = send("ann", "write hurry")
     shown = send("ann", "redeal")
     expect shown.starts_with("{took_errand}\n--- Round 1") and shown.contains("errand: {spare}\n")
@@ -784,9 +784,8 @@ test "a draft outlasts a redeal, and can be posted" with scenarios {
 }
 
 test "a draft that the new errand forbids is dropped, and only the writer is told" with scenarios {
-  with_host("", two_errands, () => {
-    join(four)
-    (_, spare) = start_with_spare(four, each("teams", "wild"))
+  with_server(four, list: two_errands, () => {
+    (_, _, spare) = start_with_spare(four, each(Kind.all))
     _ = send("ann", "write {animal_in(spare)}")
     shown = send("ann", "redeal")
     expect shown.starts_with(
@@ -802,31 +801,29 @@ test "a draft that the new errand forbids is dropped, and only the writer is tol
 }
 
 test "a writer has one redeal, and the next round's writer has another" with scenarios {
-  with_host("", two_errands, () => {
-    join(["ann", "bob"])
-    (_, spare) = start_with_spare(["ann", "bob"], "wild")
+  with_server(two, list: two_errands, () => {
+    (round, _, spare) = start_with_spare(two, :wild)
     expect send("ann", "redeal").starts_with(took_errand)
     expect receive("bob") == took_errand
     expect send("ann", "redeal") == second_try
     expect receive("bob") == ""
     expect send("ann", "look").contains("errand: {spare}\n")
 
-    _ = send("ann", "write x\ndone")
-    _ = send("bob", "guess pet\nstart")
+    _ = round.play_until(:over)
+    _ = send("bob", "start")
     expect send("bob", "redeal").starts_with("* bob took a new errand.\n\n--- Round 2")
   })
 }
 
 test "a redeal is refused between rounds, from others and once the note is posted" with scenarios {
-  with_host("", two_errands, () => {
+  with_server(four, list: two_errands, () => {
     no_round = "! No round is under way. Type: start\n"
-    join(four)
     expect send("ann", "redeal") == no_round
-    (first, _) = start_with_spare(four, "teams")
+    (round, first, _) = start_with_spare(four, :teams)
     for player in ["bob", "cy"] { expect send(player, "redeal") == out_of_turn }
     expect send("ann", "redeal now") == "! That isn't a command. Type: help\n"
 
-    _ = send("ann", "write x\ndone")
+    _ = round.play_until(:nibbling)
     expect send("ann", "redeal") == out_of_turn
     _ = send("bob", "done")
     expect send("cy", "guess pet").contains("The errand was: {first}\n")
@@ -836,8 +833,7 @@ test "a redeal is refused between rounds, from others and once the note is poste
 
 test "time is up just when it would have been without a redeal" with scenarios {
   line = each("redeal", "look")
-  with_host("--time 6s", two_errands, () => {
-    join(["ann", "bob"])
+  with_server(two, options: "--time 6s", list: two_errands, () => {
     since = checkpoint()
     _ = send("ann", "start wild\nwrite x")
     wait(Duration.from_ms(since.at + 3000 - checkpoint().at))
@@ -853,8 +849,7 @@ test "time is up just when it would have been without a redeal" with scenarios {
 
 test "an errand that was given up still counts as dealt" with scenarios {
   list = "{two_errands}\nring the bell"
-  with_host("", list, () => {
-    join(["ann", "bob"])
+  with_server(two, list: list, () => {
     seen = send("ann", "start wild\nredeal\nwrite x\ndone")
     [unseen] = list.lines().filter(chore => not seen.contains(chore)) else panic("ann saw: {seen}")
     expect send("bob", "guess pet\nstart").contains("Your secret errand: {unseen}\n")
@@ -862,9 +857,8 @@ test "an errand that was given up still counts as dealt" with scenarios {
 }
 
 test "on a list of one, a redeal shows the same errand again and is used up" with scenarios {
-  with_server(() => {
-    join(four)
-    _ = send("ann", "start")
+  with_server(four, () => {
+    _ = start_team_round()
     skip_output(four)
     for shown in [send("ann", "redeal"), receive("bob"), receive("di")] {
       expect shown.starts_with(took_errand) and shown.count("errand: feed the cat\n") == 1
@@ -875,9 +869,8 @@ test "on a list of one, a redeal shows the same errand again and is used up" wit
 }
 
 test "of many redeals at once, only the writer's first is taken" with scenarios {
-  with_host("", two_errands, () => {
-    join(four)
-    (_, spare) = start_with_spare(four, "teams")
+  with_server(four, list: two_errands, () => {
+    (_, _, spare) = start_with_spare(four, :teams)
     replies = simulate(only: [], () => tasks.map(four, player => send(player, "redeal\nredeal")))
     expect replies.map(reply => reply.count(took_errand)) == [1, 1, 1, 1]
     expect replies.map(reply => reply.count(second_try)) == [1, 0, 0, 0]
@@ -888,9 +881,8 @@ test "of many redeals at once, only the writer's first is taken" with scenarios 
 
 test "help explains a redeal, and only the writer's screen offers it, until it's used"
     with scenarios {
-  with_server(() => {
+  with_server(four, () => {
     offer = "\nStuck? For one new errand, type: redeal\n"
-    join(four)
     expect send("cy", "help").contains("\nredeal          take a new errand")
     expect send("ann", "start {each("teams", "wild")}").contains(offer)
     if each(true, false) { expect send("ann", "write x").contains(offer) }
@@ -900,37 +892,22 @@ test "help explains a redeal, and only the writer's screen offers it, until it's
   })
 }
 
-// The list has just this line. The scene gets the screen of ann, who is writing for bob.
-fn with_wild_round(line: Str, scene: fn(Text)) {
-  with_host("", line, () => {
-    join(["ann", "bob"])
-    scene(send("ann", "start wild"))
-  })
-}
-
 fn is_accepted(note: Str) -> Bool { send("ann", "write {note}").ends_with("type: done\n") }
 
 test "a key word can't be written down a column" with scenarios {
-  with_wild_round("feed the cat", _ => {
-    expect send("ann", "write f c/e a/e t/d")
-      == "! The letters from a1 to a4 spell FEED, which is forbidden.\n"
-    expect send("ann", "write cx/ax/_/tx")
-      == "! The letters from a1 to a4 spell CAT, which is forbidden.\n"
+  with_server(two, () => {
+    _ = start_wild_round()
+    expect send("ann", "write f c/e a/e t/d") == forbidden("FEED", "a1", "a4")
+    expect send("ann", "write cx/ax/_/tx") == forbidden("CAT", "a1", "a4")
     for note in ["tx/hx/ex", "tx/ax/cx", "xt/x/cx/ax"] { expect is_accepted(note) }
   })
 }
 
 test "a key word's singular can't be written down a column" with scenarios {
-  with_wild_round("count the hens", _ => {
-    expect send("ann", "write hx/ex/nx")
-      == "! The letters from a1 to a3 spell HEN, which is forbidden.\n"
+  with_server(two, list: "count the hens", () => {
+    _ = start_wild_round()
+    expect send("ann", "write hx/ex/nx") == forbidden("HEN", "a1", "a3")
   })
-}
-
-// Has ann post a note, and returns the delivery as bob sees it.
-fn deliver() -> Text {
-  _ = send("ann", "write x\ndone")
-  receive("bob")
 }
 
 test "a hyphen doesn't cost a guess its points" with scenarios {
@@ -946,33 +923,32 @@ test "a hyphen doesn't cost a guess its points" with scenarios {
     ("buy ice-cream", 3, "buy sell icecream", 1),
     ("buy ice cream", 3, "buy ice-cream", 3),
   )
-  with_wild_round(chore, _ => {
-    expect deliver().contains("The errand has {key_words} key words.")
-    expect points_earned(guess) == points
+  with_server(two, list: chore, () => {
+    round = start_wild_round()
+    expect round.play_until(:guessing).contains("The errand has {key_words} key words.")
+    expect points_of("Villagers", round.guess(guess)) == points
   })
 }
 
-fn points_earned(guess: Str) -> Int? {
-  send("bob", "guess {guess}").cut_text("Villagers (").1?.cut(' ').0.to_int()
-}
-
 test "a hyphen changes neither the forbidden words nor which guesses are refused" with scenarios {
-  with_wild_round("buy ice-cream", briefing => {
-    expect briefing.contains("Forbidden words: BUY, ICE, CREAM\n")
+  with_server(two, list: "buy ice-cream", () => {
+    round = start_wild_round()
+    expect round.briefing.contains("Forbidden words: BUY, ICE, CREAM\n")
     expect send("ann", "write ice").contains("spell ICE, which is forbidden")
-    _ = deliver()
+    _ = round.play_until(:guessing)
     for guess in ["buy sell ice cream", "buy sell ice-cream"] {
-      expect send("bob", "guess {guess}").starts_with("! Guess at least one word and at most 3,")
+      expect round.guess(guess).starts_with("! Guess at least one word and at most 3,")
     }
 
-    expect points_earned("buy icecream") == 3
+    expect points_of("Villagers", round.guess("buy icecream")) == 3
   })
 }
 
 test "single letters with full stops between them are one forbidden word" with scenarios {
-  with_wild_round("fix the T.V.", briefing => {
-    expect briefing.contains("Forbidden words: FIX, THE, TV\n")
-    expect send("ann", "write tv") == "! The letters from a1 to b1 spell TV, which is forbidden.\n"
+  with_server(two, list: "fix the T.V.", () => {
+    round = start_wild_round()
+    expect round.briefing.contains("Forbidden words: FIX, THE, TV\n")
+    expect send("ann", "write tv") == forbidden("TV", "a1", "b1")
     expect is_accepted("telly")
   })
 }
@@ -984,25 +960,28 @@ test "single letters with full stops between them are one word to guess" with sc
     ("fix the T.V.", "fix", 1),
     ("fix the TV", "fix the t.v.", 3),
   )
-  with_wild_round(chore, _ => {
-    expect deliver().contains("The errand has 2 key words.")
-    expect points_earned(guess) == points
+  with_server(two, list: chore, () => {
+    round = start_wild_round()
+    expect round.play_until(:guessing).contains("The errand has 2 key words.")
+    expect points_of("Villagers", round.guess(guess)) == points
   })
 }
 
 test "a comment is no part of its errand, and is never shown" with scenarios {
-  with_wild_round("feed the cat # easy, 1 star, from Zoë", briefing => {
-    expect briefing.contains("errand: feed the cat\nForbidden words: FEED, THE, CAT\n")
+  with_server(two, list: "feed the cat # easy, 1 star, from Zoë", () => {
+    round = start_wild_round()
+    expect round.briefing.contains("errand: feed the cat\nForbidden words: FEED, THE, CAT\n")
     expect is_accepted("easy")
-    _ = deliver()
-    expect send("bob", "guess feed the cat")
+    _ = round.play_until(:guessing)
+    expect round.guess("feed the cat")
       .contains("The errand was: feed the cat\nErrand done! 3 points.")
   })
 }
 
 test "a # inside a word starts no comment" with scenarios {
-  with_wild_round("learn C# today", briefing => {
-    expect briefing.contains("errand: learn C# today\n")
+  with_server(two, list: "learn C# today", () => {
+    round = start_wild_round()
+    expect round.briefing.contains("errand: learn C# today\n")
   })
 }
 
@@ -1015,10 +994,7 @@ test "a comment needn't be UTF-8, but can't stand in for a bad errand" with scen
       "line 2 of the list of errands: an errand may only",
     ),
   )
-  scenarios.run(main, autostart: false, files: [("list", list)], () => {
-    bad_list = scenarios.run_command("--listen 127.0.0.1:8090 --errands list")
-    expect bad_list.exit_code == 1 and bad_list.stderr.contains(complaint)
-  })
+  expect_bad_list(list, complaint)
 }
 
 fn must_switch_from(team: Str) -> Text {
@@ -1026,11 +1002,8 @@ fn must_switch_from(team: Str) -> Text {
 }
 
 test "four players in a lopsided team game are told to switch, and can then go on" with scenarios {
-  with_server(() => {
-    join(four)
-    post_first_note()
-    _ = send("bob", "done")
-    _ = send("cy", "guess feed cat")
+  with_server(four, options: short_game, () => {
+    _ = start_team_round().play_until(:over)
     _ = send("di", "switch")
     for line in ["start", "start teams"] { expect send("di", line) == must_switch_from("Lettuce") }
 
@@ -1042,9 +1015,8 @@ test "four players in a lopsided team game are told to switch, and can then go o
 
 test "in a new room, four players are told to switch, but three are offered a wild game"
     with scenarios {
-  with_server(() => {
-    join(["ann", "bob", "cy"])
-    expect send("ann", "start") == "! Each team needs 2 players. Type: who   (or: start wild)\n"
+  with_server(["ann", "bob", "cy"], () => {
+    expect send("ann", "start") == too_few_for_teams
     join(["di"])
     _ = send("ann", "switch")
     expect send("ann", "start") == must_switch_from("Radish")
@@ -1052,16 +1024,17 @@ test "in a new room, four players are told to switch, but three are offered a wi
 }
 
 test "the end of a contraction isn't a single letter" with scenarios {
-  with_wild_round("iron a T-shirt", _ => {
+  with_server(two, list: "iron a T-shirt", () => {
+    _ = start_wild_round()
     expect is_accepted("don't crease top")
-    expect send("ann", "write t top")
-      == "! The letters from a1 to a1 spell T, which is forbidden.\n"
+    expect send("ann", "write t top") == forbidden("T", "a1", "a1")
   })
 }
 
 test "a little word can't begin in a contraction, but can't hide behind an apostrophe"
     with scenarios {
-  with_wild_round("feed the cat", _ => {
+  with_server(two, () => {
+    _ = start_wild_round()
     expect is_accepted("isn't he hungry")
     for (note, word) in [("t'he", "THE"), ("'the' puss", "THE"), ("cat's dish", "CAT")] {
       expect send("ann", "write {note}").ends_with("spell {word}, which is forbidden.\n")
@@ -1070,7 +1043,7 @@ test "a little word can't begin in a contraction, but can't hide behind an apost
 }
 
 test "a newcomer is greeted, and told how to start either kind of game" with scenarios {
-  with_server(() => {
+  with_server([], () => {
     expect receive("ann") == "_@/  SNAILS ATE THE MAIL  \\@_\nWhat's your name?\n"
     expect send("ann", "ann") == """
       * ann joined Lettuce.
@@ -1085,9 +1058,8 @@ test "a newcomer is greeted, and told how to start either kind of game" with sce
 }
 
 test "in each turn, every role is told what to do, and why a move is refused" with scenarios {
-  with_host("--turns 1", "feed the cat", () => {
-    join(four + ["ed"])
-    _ = send("ann", "start")
+  with_server(four + ["ed"], options: "--turns 1", () => {
+    _ = start_team_round()
     expect receive("bob").ends_with("You lurk in the mailbox while ann writes.\n")
     join(["flo"])
     skip_output(four + ["ed"])
@@ -1122,13 +1094,10 @@ test "in each turn, every role is told what to do, and why a move is refused" wi
   })
 }
 
-fn forbidden(word: Str, first: Str, last: Str) -> Text {
-  "! The letters from {first} to {last} spell {word}, which is forbidden.\n"
-}
-
 test "of several forbidden words, a refusal names the errand's first, where it first appears"
     with scenarios {
-  with_wild_round("feed the cat", _ => {
+  with_server(two, () => {
+    _ = start_wild_round()
     expect send("ann", "write cat the feed") == forbidden("FEED", "a2", "d2")
     expect send("ann", "write the cat") == forbidden("THE", "a1", "c1")
     expect send("ann", "write feeds") == forbidden("FEED", "a1", "d1")
@@ -1142,12 +1111,13 @@ test "of several forbidden words, a refusal names the errand's first, where it f
 }
 
 test "one errand may have a hyphen, a possessive, initials and a comment" with scenarios {
-  with_wild_round("re-tune the vicar's T.V.\t# 2 stars", briefing => {
-    expect briefing.contains("\nForbidden words: RE, TUNE, THE, VICAR, TV\n")
+  with_server(two, list: "re-tune the vicar's T.V.\t# 2 stars", () => {
+    round = start_wild_round()
+    expect round.briefing.contains("\nForbidden words: RE, TUNE, THE, VICAR, TV\n")
     expect send("ann", "write _t/_./_v") == forbidden("TV", "b1", "b3")
     expect send("ann", "write retune") == forbidden("RE", "a1", "b1")
-    expect deliver().contains("The errand has 4 key words.")
-    expect points_earned("retune vicars t.v.") == 3
+    expect round.play_until(:guessing).contains("The errand has 4 key words.")
+    expect points_of("Villagers", round.guess("retune vicars t.v.")) == 3
   })
 }
 
@@ -1159,8 +1129,5 @@ test "a comment's line is no errand, but counts toward a bad line's number" with
       "line 3 of the list of errands: an errand may have at most 200 characters",
     ),
   )
-  scenarios.run(main, autostart: false, files: [("list", list)], () => {
-    bad_list = scenarios.run_command("--listen 127.0.0.1:8090 --errands list")
-    expect bad_list.exit_code == 1 and bad_list.stderr.contains(complaint)
-  })
+  expect_bad_list(list, complaint)
 }

@@ -5,6 +5,7 @@ import ./game { Rules }
 import ./grid { Square }
 import ./note { ForbiddenWord }
 import ./round { Mail }
+import ./screen { points_of }
 
 type Person = ann | bob | cy | di | eve
 
@@ -177,11 +178,6 @@ test "guessers are sent the same lines, whatever a newcomer to the round is call
       expect visited.room.take_outbox(player.name) == quiet.room.take_outbox(player.name)
     }
   }
-}
-
-// Reads a side's points off the screen.
-fn points_of(side: Str, shown: Str) -> Int {
-  shown.cut_text("{side} (").1?.cut(' ').0.to_int() else panic("no points for {side} in: {shown}")
 }
 
 test "whatever players do, a wild game's scores add up to 3 for each round that has ended" (
