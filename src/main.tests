@@ -1,25 +1,26 @@
-// These tests run the real main on a simulated network and clock.
+// Scenes run the real main on a simulated network and clock. This file has the helpers that they
+// share, and the scenes about the host's options and list. The rest are in scenes/, by topic.
 import tasks
-import server/scenarios { checkpoint, close, send_sigterm, wait, write_bytes, write_bytes_until }
+import server/scenarios { checkpoint, close, wait, write_bytes, write_bytes_until }
 import ./game { Kind }
 import ./screen { points_of }
 
-const two: [Str] = ["ann", "bob"]
+pub const two: [Str] = ["ann", "bob"]
 
 // Ann and cy join Lettuce, and bob and di join Radish.
-const four: [Str] = ["ann", "bob", "cy", "di"]
+pub const four: [Str] = ["ann", "bob", "cy", "di"]
 
-const short_game = "--turns 1 --snails 2"
+pub const short_game = "--turns 1 --snails 2"
 
-const out_of_turn = "! It isn't your turn to do that. Type: look\n"
-const too_few_for_teams = "! Each team needs 2 players. Type: who   (or: start wild)\n"
+pub const out_of_turn = "! It isn't your turn to do that. Type: look\n"
+pub const too_few_for_teams = "! Each team needs 2 players. Type: who   (or: start wild)\n"
 
-fn forbidden(word: Str, first: Str, last: Str) -> Text {
+pub fn forbidden(word: Str, first: Str, last: Str) -> Text {
   "! The letters from {first} to {last} spell {word}, which is forbidden.\n"
 }
 
 // Runs the scene on a new server, once the players have joined in this order.
-fn with_server(players: [Str], options: Str = "", list: Str = "feed the cat\n", scene: fn()) {
+pub fn with_server(players: [Str], options: Str = "", list: Str = "feed the cat\n", scene: fn()) {
   settings = "--listen 127.0.0.1:8090 --errands list {options}".words().list()
   scenarios.run(main, settings: settings, files: [("list", list)], () => {
     join(players)
@@ -28,50 +29,50 @@ fn with_server(players: [Str], options: Str = "", list: Str = "feed the cat\n", 
 }
 
 // Types a line on the named connection, and returns all that it hasn't read yet.
-fn send(player: Str, line: Str) -> Text {
+pub fn send(player: Str, line: Str) -> Text {
   write_bytes(player, "{line}\n", 500ms).bytes().utf8_lossy()
 }
 
-fn receive(player: Str) -> Text { write_bytes(player, "", 200ms).bytes().utf8_lossy() }
+pub fn receive(player: Str) -> Text { write_bytes(player, "", 200ms).bytes().utf8_lossy() }
 
-fn wait_for_text(player: Str, text: Str) -> Text {
+pub fn wait_for_text(player: Str, text: Str) -> Text {
   write_bytes_until(player, "", 1m, reply => reply.bytes().contains(text)).bytes().utf8_lossy()
 }
 
-fn skip_output(players: [Str]) {
+pub fn skip_output(players: [Str]) {
   for player in players { _ = receive(player) }
 }
 
 // Opens the connections, and waits until each has saved up a whole burst of lines.
-fn connect(clients: [Str]) {
+pub fn connect(clients: [Str]) {
   skip_output(clients)
   wait(4s)
 }
 
-fn join(players: [Str]) {
+pub fn join(players: [Str]) {
   connect(players)
   for player in players { _ = send(player, player) }
   skip_output(players)
 }
 
 // A round that has just begun, with one player for each part. The briefing is the writer's screen.
-data Round { writer: Text, snail: Text?, guesser: Text, briefing: Text }
+pub data Round { writer: Text, snail: Text?, guesser: Text, briefing: Text }
 
 // Starts a team game's first round.
-fn start_team_round() -> Round {
+pub fn start_team_round() -> Round {
   Round { writer: "ann", snail: "bob", guesser: "cy", briefing: send("ann", "start") }
 }
 
-fn start_wild_round(writer: Str = "ann", guesser: Str = "bob") -> Round {
+pub fn start_wild_round(writer: Str = "ann", guesser: Str = "bob") -> Round {
   skip_output([guesser])
   Round { writer, snail: none, guesser, briefing: send(writer, "start wild") }
 }
 
-type Stage = nibbling | guessing | over
+pub type Stage = nibbling | guessing | over
 
 // Plays on from the writer's turn. A team's snails eat nothing, and the guess is "feed cat".
 // Returns the writer's screen at :nibbling, and after that the guesser's.
-fn Round.play_until(self, stage: Stage, note: Str = "x") -> Text {
+pub fn Round.play_until(self, stage: Stage, note: Str = "x") -> Text {
   posted = send(@writer, "write {note}\ndone")
   if stage is :nibbling { return posted }
   if @snail is some(snail) { _ = send(snail, "done") }
@@ -80,79 +81,7 @@ fn Round.play_until(self, stage: Stage, note: Str = "x") -> Text {
 }
 
 // Returns the answer, which is the reveal unless the guess is refused.
-fn Round.guess(self, text: Str) -> Text { send(@guesser, "guess {text}") }
-
-test "players join, talk and leave" with scenarios {
-  with_server(two, () => {
-    expect send("ann", "say hello\r") == "<ann> hello\n"
-    expect receive("bob") == "<ann> hello\n"
-
-    reply = write_bytes("ann", "quit\nsay too late\n", 1s)
-    expect reply.bytes() == "Goodbye.\n"
-    expect reply.is_closed()
-    expect receive("bob") == "* ann left.\n"
-  })
-}
-
-test "a name has to be plain and free, and a dropped connection frees it" with scenarios {
-  with_server(["ann"], () => {
-    connect(["other"])
-    expect send("other", "<ann> hi").contains("! A name is 1 to 16")
-    expect send("other", "ANN") == "! That name is taken.\nWhat's your name?\n"
-    close("ann")
-    expect receive("other") == ""
-    expect send("other", "ann").contains("* ann joined")
-  })
-}
-
-test "of those who ask for a name at once, one gets it" with scenarios {
-  with_server([], () => {
-    connect(["client-0", "client-1", "client-2"])
-    replies = simulate(only: [], () => tasks.map_index(3, i => send("client-{i}", "ann")))
-    expect replies.count(reply => reply.contains("* ann joined")) == 1
-    expect replies.count(reply => reply.contains("! That name is taken.")) == 2
-  })
-}
-
-test "a typo or a long line doesn't cost a player their seat" with scenarios {
-  with_server(["ann"], () => {
-    expect send("ann", "sya hi") == "! That isn't a command. Type: help\n"
-    expect send("ann", "say {"a".repeat(5000)}") == "! That line is too long.\n"
-    expect send("ann", "\nsay hi") == "<ann> hi\n"
-  })
-}
-
-test "a name has 1 to 16 characters, and a line at most 512 bytes" with scenarios {
-  with_server([], () => {
-    connect(["ann"])
-    for name in ["", "x".repeat(17)] { expect send("ann", name).contains("! A name is 1 to 16") }
-    expect send("ann", "x".repeat(16)).contains("* {"x".repeat(16)} joined")
-    expect send("ann", "say {"a".repeat(508)}").ends_with("> {"a".repeat(508)}\n")
-    expect send("ann", "say {"a".repeat(509)}") == "! That line is too long.\n"
-  })
-}
-
-test "a minute's silence closes a connection only if it has no name" with scenarios {
-  with_server(["ann"], () => {
-    _ = receive("mute")
-    wait(58s)
-    expect receive("mute") == ""
-    wait(3s)
-    expect receive("mute") == "! You took too long to give a name.\n"
-    wait(1h)
-    expect send("ann", "say hi") == "<ann> hi\n"
-  })
-}
-
-test "a shutdown says goodbye, and doesn't wait for idle players" with scenarios {
-  with_server(["ann"], () => {
-    since = checkpoint()
-    send_sigterm()
-    expect since.exit_codes() == [0]
-    expect checkpoint().at - since.at < 4000
-    expect receive("ann") == "The post office is closing. Goodbye.\n"
-  })
-}
+pub fn Round.guess(self, text: Str) -> Text { send(@guesser, "guess {text}") }
 
 test "newcomers join the smaller team, and may switch" with scenarios {
   with_server(four, () => {
@@ -279,15 +208,6 @@ test "a whole game is played, scored and won" with scenarios {
   })
 }
 
-test "every line gets an answer, even if it changes nothing" with scenarios {
-  with_server(four, () => {
-    _ = send("ann", "start\nwrite puss")
-    expect send("ann", "write PUSS").contains("1 | P U S S ")
-    expect send("ann", "look").contains("1 | P U S S ")
-    expect send("ann", "crawl z9") == "! There's no square z9. They run from a1 to j4.\n"
-  })
-}
-
 test "players who crawl at once share the same two snails" with scenarios {
   with_server(four, options: short_game, () => {
     _ = start_team_round().play_until(:nibbling, "puss wants fish")
@@ -389,34 +309,6 @@ test "coming and going doesn't buy more time" with scenarios {
   })
 }
 
-test "after a burst of 20, lines are handled at 5 a second" with scenarios {
-  with_server(["ann"], () => {
-    since = checkpoint()
-    var heard = send("ann", "say hi\n".repeat(70))
-    expect heard.count("<ann>") == 20
-    while heard.count("<ann>") < 70 { heard.add(receive("ann")) }
-    expect 10_000 <= checkpoint().at - since.at <= 10_300
-  })
-}
-
-test "a flood is slowed down, and a player who stops reading is dropped" with scenarios {
-  with_server(["ann", "deaf"], () => {
-    flood = "say {"x".repeat(500)}\n".repeat(100)
-    var heard = send("ann", flood)
-    expect heard.count("<ann>") < 30
-
-    for _ in 0..4 {
-      wait(20s)
-      heard.add(send("ann", flood))
-    }
-
-    wait(20s)
-    heard.add(receive("ann"))
-    expect heard.count("<ann>") == 500
-    expect heard.contains("* deaf left.")
-  })
-}
-
 test "a player called 20s doesn't set off the clock's warning by leaving" with scenarios {
   with_server(four, () => {
     _ = start_team_round()
@@ -446,67 +338,7 @@ test "a writer can't tell the guessers the errand by coming back under a new nam
   })
 }
 
-test "a player who is being slowed down isn't dropped for what others say meanwhile"
-    with scenarios {
-  talkers = List.filled_by(7, number => "talker{number}")
-  with_server(["ann"] + talkers.map(name => name[..]), () => {
-    _ = send("ann", "who\n".repeat(21))
-
-    var heard = ""
-    burst = "say {"x".repeat(500)}\n".repeat(20)
-    _ = tasks.map(talkers, name => send(name, burst))
-    for _ in 0..3 { heard.add(receive("ann")) }
-    expect heard.count("<talker") == 140 and not heard.contains("too far behind")
-  })
-}
-
-table Input   | typed: Text {
-  line        | "who\n"
-  many_lines  | "who\n".repeat(30)
-  blank_lines | "\n".repeat(30)
-  part_line   | "wh"
-  long_line   | "x".repeat(600) + "\n"
-  long_part   | "x".repeat(600)
-}
-
-test "whatever a player has sent, what's said to them goes out at once" with scenarios {
-  inputs = [each(Input.all), each(Input.all)]
-  with_server(two, () => {
-    for input in inputs { _ = write_bytes("ann", input.typed, 10ms) }
-    (_, heard) = tasks.all(() => send("bob", "say hi"), () => write_bytes("ann", "", 10ms))
-    expect heard.bytes().contains("<bob> hi\n")
-  })
-}
-
-// Types the lines on a new connection, quits, and returns all that the server sent there.
-fn visit(client: Str, lines: Str) -> Text {
-  write_bytes_until(client, "{lines}quit\n", 1m, reply => reply.is_closed()).bytes().utf8_lossy()
-}
-
-test "reconnecting doesn't get a flooder a new burst" with scenarios {
-  with_server(["ann"], () => {
-    since = checkpoint()
-    for number in 0..10 {
-      _ = visit("pest{number}", "pest{number}\n{"say hi\n".repeat(19)}")
-    }
-
-    said = receive("ann").count("> hi")
-    expect said == 190 and said <= 20 + (checkpoint().at - since.at) / 200
-  })
-}
-
-test "a connection gets 5 lines for each second of its life, whatever they are" with scenarios {
-  bad_names = "{each("", "ann", "?")}\n".repeat(each(0, 10))
-  lines = "{each("", "who", "?", "x".repeat(513))}\n".repeat(each(0, 10))
-  with_server(["ann"], () => {
-    typed = "{bad_names}pest\n{lines}"
-    since = checkpoint()
-    expect visit("pest", typed).ends_with("Goodbye.\n")
-    expect checkpoint().at - since.at >= 200 * typed.count("\n")
-  })
-}
-
-fn wild_scores(villagers: Int, names: Str, snail_points: Int) -> Text {
+pub fn wild_scores(villagers: Int, names: Str, snail_points: Int) -> Text {
   "\nVillagers ({villagers} points): {names}\nWild snails ({snail_points} points)\n"
 }
 
@@ -892,7 +724,7 @@ test "help explains a redeal, and only the writer's screen offers it, until it's
   })
 }
 
-fn is_accepted(note: Str) -> Bool { send("ann", "write {note}").ends_with("type: done\n") }
+pub fn is_accepted(note: Str) -> Bool { send("ann", "write {note}").ends_with("type: done\n") }
 
 test "a key word can't be written down a column" with scenarios {
   with_server(two, () => {
@@ -1039,21 +871,6 @@ test "a little word can't begin in a contraction, but can't hide behind an apost
     for (note, word) in [("t'he", "THE"), ("'the' puss", "THE"), ("cat's dish", "CAT")] {
       expect send("ann", "write {note}").ends_with("spell {word}, which is forbidden.\n")
     }
-  })
-}
-
-test "a newcomer is greeted, and told how to start either kind of game" with scenarios {
-  with_server([], () => {
-    expect receive("ann") == "_@/  SNAILS ATE THE MAIL  \\@_\nWhat's your name?\n"
-    expect send("ann", "ann") == """
-      * ann joined Lettuce.
-      When each team has 2 players, type: start   (or: help, who, switch)
-      Any 2 or more can play against wild snails. Type: start wild
-
-      """
-
-    expect send("ann", "who") == "Lettuce (0 points): ann\nRadish (0 points): (nobody)\n"
-    expect send("ann", "say \u{1b}[2J") == "! That line has a character that can't be shown.\n"
   })
 }
 
