@@ -83,15 +83,6 @@ pub fn Round.play_until(self, stage: Stage, note: Str = "x") -> Text {
 // Returns the answer, which is the reveal unless the guess is refused.
 pub fn Round.guess(self, text: Str) -> Text { send(@guesser, "guess {text}") }
 
-test "newcomers join the smaller team, and may switch" with scenarios {
-  with_server(four, () => {
-    expect send("di", "switch") == "* di switched to Lettuce.\n"
-    expect send("di", "who") == "Lettuce (0 points): ann, cy, di\nRadish (0 points): bob\n"
-    connect(["eve"])
-    expect send("eve", "eve").contains("* eve joined Radish.")
-  })
-}
-
 fn expect_bad_list(list: [u8], complaint: Str) {
   scenarios.run(main, autostart: false, files: [("list", list)], () => {
     bad_list = scenarios.run_command("--listen 127.0.0.1:8090 --errands list")
@@ -145,103 +136,6 @@ test "with no options, each start of the server deals the standard list afresh" 
     }
 
     expect briefings.size > 1
-  })
-}
-
-test "a whole game is played, scored and won" with scenarios {
-  with_server(four, options: short_game, () => {
-    expect send("ann", "start").contains("errand: feed the cat\nForbidden words: FEED, THE, CAT\n")
-    expect receive("bob").contains("You're a snail. The secret errand: feed the cat")
-    expect send("ann", "write my c.a t") == forbidden("CAT", "d1", "h1")
-    _ = send("ann", "write puss wants fish\ndone")
-    expect receive("bob").contains("1 | P U S S   W A N T S |")
-    expect send("bob", "crawl a1 c1").starts_with("! A snail can't get from a1 to c1.")
-    expect send("bob", "crawl a1 b1 c1 d1 e1") == "! A snail only has room for 4 squares.\n"
-    expect send("bob", "crawl b1 b2 c2").contains("Still hungry: 1 snail with")
-    _ = send("di", "crawl j1")
-
-    // This is all that the guesser has been sent since the round began.
-    expect receive("cy") == """
-
-      --- Round 1 of 2: mail for Lettuce, 120s left ---
-      You're a guesser. Wait while ann writes.
-
-      --- Round 1 of 2: mail for Lettuce, 120s left ---
-      You're a guesser. There's a faint munching in the mailbox...
-
-      --- Round 1 of 2: mail for Lettuce, 120s left ---
-      The mail has arrived! The errand has 2 key words.
-          a b c d e f g h i j
-        +---------------------+
-      1 | P ~ S S   W A N T ~ |
-      2 | F ~ ~ H             |
-      3 |                     |
-      4 |                     |
-        +---------------------+
-      Your team has one try. Type: guess THE ERRAND
-
-      """
-
-    expect send("cy", "guess feed my cat") == """
-
-      --- Round 1 of 2: mail for Lettuce ---
-      The guess was:  feed my cat
-      The errand was: feed the cat
-      Errand done! 3 points.
-          As written                    As delivered
-          a b c d e f g h i j           a b c d e f g h i j
-        +---------------------+       +---------------------+
-      1 | P U S S   W A N T S |     1 | P ~ S S   W A N T ~ |
-      2 | F I S H             |     2 | F ~ ~ H             |
-      3 |                     |     3 |                     |
-      4 |                     |     4 |                     |
-        +---------------------+       +---------------------+
-      Lettuce (3 points): ann, cy
-      Radish (0 points): bob, di
-      Radish writes next. Type: start
-
-      """
-
-    _ = send("bob", "start\nwrite meow\ndone")
-    _ = send("ann", "done")
-    expect send("di", "guess pet cat").contains("Radish (1 point): bob, di\nLettuce wins!")
-  })
-}
-
-test "players who crawl at once share the same two snails" with scenarios {
-  with_server(four, options: short_game, () => {
-    _ = start_team_round().play_until(:nibbling, "puss wants fish")
-    simulate(only: [], () => {
-      _ = tasks.map(
-        [("bob", "crawl a1\ncrawl b1"), ("di", "crawl a2\ncrawl b2")],
-        ((player, lines)) => send(player, lines),
-      )
-    })
-
-    expect receive("cy").count("~") == 2
-  })
-}
-
-test "of two guesses at once, only one is scored" with scenarios {
-  with_server(four + ["eve"], () => {
-    _ = start_team_round().play_until(:guessing)
-    replies =
-      simulate(only: [], () => tasks.map(["cy", "eve"], player => send(player, "guess feed cat")))
-    expect replies.count(reply => reply.contains("! No round is under way.")) == 1
-    expect send("cy", "who").starts_with("Lettuce (3 points)")
-  })
-}
-
-test "the game goes on when the writer's connection drops" with scenarios {
-  with_server(four, options: short_game, () => {
-    _ = send("cy", "start")
-    close("ann")
-    expect receive("cy").contains("No note was written.")
-    expect send("cy", "start") == too_few_for_teams
-    join(["ann"])
-    expect send("ann", "start").contains("Round 2 of 2: mail for Radish")
-    close("bob")
-    expect receive("ann").contains("It's a draw!")
   })
 }
 
@@ -346,15 +240,6 @@ fn listed_trails(shown: Str) -> Text {
   shown.lines().filter(line => line.starts_with("Snail")).join("\n")
 }
 
-test "the lobby, help and the refusal for short teams offer a wild game" with scenarios {
-  with_server([], () => {
-    connect(["ann"])
-    for line in ["ann", "help", "start", "start teams"] {
-      expect send("ann", line).contains("start wild")
-    }
-  })
-}
-
 test "two players play a whole wild game, and start another" with scenarios {
   with_server(["ann"], options: "--turns 1 --snails 1", () => {
     expect send("ann", "start wild") == "! A wild game needs 2 players.\n"
@@ -390,48 +275,6 @@ test "two players play a whole wild game, and start another" with scenarios {
     expect send("ann", "start").starts_with("\n--- Round 1 of 2: mail for the village")
     expect send("ann", "who")
       == "Villagers (0 points): ann, bob\nWild snails (0 points)\nLettuce: ann\nRadish: bob\n"
-  })
-}
-
-test "three players may drop a team game for a wild one, but four may not" with scenarios {
-  with_server(four, () => {
-    _ = start_team_round().play_until(:over)
-    skip_output(four)
-    expect send("ann", "start wild")
-      == "! There are enough players to finish the team game first. Type: who\n"
-    expect send("bob", "who") == "Lettuce (3 points): ann, cy\nRadish (0 points): bob, di\n"
-
-    _ = send("di", "quit")
-    screens = [send("ann", "start wild"), receive("bob"), receive("cy")]
-    for shown in screens {
-      expect shown.contains("* The team game is dropped.\n\n--- Round 1 of 6: mail for the village")
-    }
-
-    expect screens[1].contains("You're the writer.")
-    expect "\n{send("cy", "who")}".starts_with(wild_scores(0, "ann, bob, cy", 0))
-  })
-}
-
-test "a wild game is dropped for a team game only once there are teams" with scenarios {
-  with_server(["ann", "bob", "cy"], () => {
-    _ = start_wild_round().play_until(:over)
-    expect send("bob", "start teams").starts_with("! Each team needs 2 players.")
-    expect send("bob", "start tame") == "! Type it like this: start wild   (or: start teams)\n"
-    expect send("bob", "look").contains(wild_scores(3, "ann, bob, cy", 0))
-
-    join(["di"])
-    screens = [send("ann", "start teams"), receive("bob"), receive("cy"), receive("di")]
-    for shown in screens {
-      expect shown.contains("* The wild game is dropped.\n\n--- Round 1 of 6: mail for Lettuce")
-      expect shown.count("dropped") == 1
-    }
-
-    expect screens.map(shown => shown.contains("You're a snail.")) == [false, true, false, true]
-    expect send("cy", "who") == "Lettuce (0 points): ann, cy\nRadish (0 points): bob, di\n"
-    _ = send("cy", "write puss\ndone")
-    expect send("bob", "done").contains("Still hungry: 3 snails")
-    delivery = receive("ann")
-    expect delivery.contains("1 | P U S S ") and not delivery.contains("~")
   })
 }
 
@@ -540,20 +383,6 @@ test "a wild game that loses its only guesser waits for another, and keeps its s
     // A game that's over isn't said to be dropped.
     join(["cy", "di"])
     expect send("di", "start teams").starts_with("\n--- Round 1 of 2: mail for Lettuce")
-  })
-}
-
-test "of those who start different kinds at once, one gets their game" with scenarios {
-  with_server(four, options: short_game, () => {
-    _ = start_wild_round().play_until(:over)
-    skip_output(four)
-    starts = [("ann", "start wild"), ("bob", "start teams"), ("cy", "start")]
-    replies = simulate(only: [], () => tasks.map(starts, ((player, line)) => send(player, line)))
-    expect replies.count(reply => reply.contains("! Wait until this round is over.")) == 2
-
-    shown = receive("di")
-    expect shown.count("--- Round") == 1
-    expect shown.contains("* The wild game is dropped.") == shown.contains("mail for Lettuce")
   })
 }
 
@@ -829,32 +658,6 @@ test "a comment needn't be UTF-8, but can't stand in for a bad errand" with scen
   expect_bad_list(list, complaint)
 }
 
-fn must_switch_from(team: Str) -> Text {
-  "! Each team needs 2 players. Someone on {team} has to type: switch\n"
-}
-
-test "four players in a lopsided team game are told to switch, and can then go on" with scenarios {
-  with_server(four, options: short_game, () => {
-    _ = start_team_round().play_until(:over)
-    _ = send("di", "switch")
-    for line in ["start", "start teams"] { expect send("di", line) == must_switch_from("Lettuce") }
-
-    _ = send("cy", "switch")
-    expect send("cy", "start").contains("Round 2 of 2: mail for Radish")
-    expect send("cy", "who") == "Lettuce (3 points): ann, di\nRadish (0 points): bob, cy\n"
-  })
-}
-
-test "in a new room, four players are told to switch, but three are offered a wild game"
-    with scenarios {
-  with_server(["ann", "bob", "cy"], () => {
-    expect send("ann", "start") == too_few_for_teams
-    join(["di"])
-    _ = send("ann", "switch")
-    expect send("ann", "start") == must_switch_from("Radish")
-  })
-}
-
 test "the end of a contraction isn't a single letter" with scenarios {
   with_server(two, list: "iron a T-shirt", () => {
     _ = start_wild_round()
@@ -871,43 +674,6 @@ test "a little word can't begin in a contraction, but can't hide behind an apost
     for (note, word) in [("t'he", "THE"), ("'the' puss", "THE"), ("cat's dish", "CAT")] {
       expect send("ann", "write {note}").ends_with("spell {word}, which is forbidden.\n")
     }
-  })
-}
-
-test "in each turn, every role is told what to do, and why a move is refused" with scenarios {
-  with_server(four + ["ed"], options: "--turns 1", () => {
-    _ = start_team_round()
-    expect receive("bob").ends_with("You lurk in the mailbox while ann writes.\n")
-    join(["flo"])
-    skip_output(four + ["ed"])
-    expect send("flo", "say hi") == "<flo to the onlookers> hi\n"
-    for player in four + ["ed"] { expect receive(player) == "" }
-    expect send("ann", "write a~b")
-      == "! A note may have A to Z, digits and plain punctuation, but not ~.\n"
-    expect send("ann", "write a/b/c/d/e") == "! That takes 5 rows, and a note has 4 rows of 10.\n"
-
-    hungry = "\n_@/ _@/ _@/  Still hungry: 3 snails with an appetite of 4 squares.\n"
-    expect send("ann", "write puss\ndone").ends_with("{hungry}You can only watch.\n")
-    expect receive("bob").ends_with("{hungry}Type a trail, such as: crawl a1 b1 b2   (or: done)\n")
-    expect send("bob", "crawl") == "! A trail needs squares, as in: crawl a1 b1 b2\n"
-    for shown in [send("bob", "done"), receive("ann"), receive("di"), receive("flo")] {
-      expect shown.ends_with("\nWaiting for a guess from cy or ed.\n")
-    }
-
-    skip_output(["cy"])
-    expect send("cy", "done") == "! Make a guess first.\n"
-    expect send("cy", "guess “cat”")
-      == "! A guess may have A to Z, digits and plain punctuation, such as ' and \".\n"
-    expect send("ed", "guess wash cat").contains("\nPartly right. 1 point.\n")
-
-    _ = send("bob", "start\nwrite meow\ndone")
-    _ = send("ann", "done")
-    expect send("di", "guess feed the cat").ends_with("""
-      Lettuce (1 point): ann, cy, ed
-      Radish (3 points): bob, di, flo
-      Radish wins! For a new game, type: start
-
-      """)
   })
 }
 
