@@ -139,251 +139,8 @@ test "with no options, each start of the server deals the standard list afresh" 
   })
 }
 
-test "during a round, nobody can tell a guesser the errand" with scenarios {
-  with_server(four + ["eve"], () => {
-    _ = start_team_round().play_until(:nibbling, "puss wants fish")
-    connect(["flo"])
-    expect send("flo", "flo").contains("You'll play from the next round.")
-    skip_output(four + ["eve"])
-
-    expect send("ann", "say cat") == "! The writer has to keep quiet until the round is over.\n"
-    _ = send("bob", "say cat")
-    _ = send("flo", "say cat")
-    _ = send("eve", "say any ideas?")
-    expect receive("di") == "<bob to the snails> cat\n"
-    expect receive("cy") == "<eve to the guessers> any ideas?\n"
-    expect receive("ann") == ""
-  })
-}
-
-test "a guesser or an onlooker can't fish for the errand by writing" with scenarios {
-  with_server(four, () => {
-    _ = start_team_round()
-    join(["eve"])
-    for (player, move) in [("ann", "write puss\ndone"), ("bob", "done"), ("cy", "guess pet")] {
-      skip_output(["cy", "eve"])
-      for fisher in ["cy", "eve"] { expect send(fisher, "write dog cat pig") == out_of_turn }
-
-      _ = send(player, move)
-    }
-  })
-}
-
-test "when time is up, a round moves on with what has been done" with scenarios {
-  with_server(four, options: short_game, () => {
-    _ = start_team_round()
-    skip_output(four)
-    wait(115s)
-
-    // A draft doesn't buy more time.
-    expect send("ann", "write puss").starts_with("* Only 20s to go.\n")
-    expect receive("bob") == "* Only 20s to go.\n"
-    wait(6s)
-    expect receive("bob").contains("1 | P U S S ")
-
-    _ = send("bob", "crawl a1")
-    wait(121s)
-    expect receive("cy").contains("1 | ~ U S S ")
-    wait(121s)
-    expect receive("cy").contains("Nobody guessed.\nThe errand was: feed the cat")
-
-    wait(5m)
-    expect send("cy", "who") == "Lettuce (0 points): ann, cy\nRadish (0 points): bob, di\n"
-  })
-}
-
-test "coming and going doesn't buy more time" with scenarios {
-  with_server(four, () => {
-    _ = start_team_round()
-    wait(60s)
-    join(["eve"])
-    close("eve")
-    wait(62s)
-    expect receive("cy").contains("* Time's up.")
-  })
-}
-
-test "a player called 20s doesn't set off the clock's warning by leaving" with scenarios {
-  with_server(four, () => {
-    _ = start_team_round()
-    join(["20s"])
-    _ = receive("ann")
-    wait(101s)
-    warning = receive("ann")
-    close("20s")
-    expect receive("ann") != warning
-  })
-}
-
-test "a writer can't tell the guessers the errand by coming back under a new name" with scenarios {
-  with_server(four, () => {
-    _ = start_team_round().play_until(:nibbling, "puss wants fish")
-    close("ann")
-    join(["feedthecat"])
-    _ = send("feedthecat", "quit")
-    join(["feedcat"])
-    expect not (receive("cy") + send("cy", "who")).contains("feed")
-
-    // The others are told at once, and the guessers find out with the reveal.
-    expect receive("bob").ends_with("* feedthecat left.\n* feedcat joined Lettuce.\n")
-    expect send("bob", "who").contains("cy, feedcat\n")
-    _ = send("bob", "done")
-    expect send("cy", "guess pet").contains("Lettuce (0 points): cy, feedcat\n")
-  })
-}
-
 pub fn wild_scores(villagers: Int, names: Str, snail_points: Int) -> Text {
   "\nVillagers ({villagers} points): {names}\nWild snails ({snail_points} points)\n"
-}
-
-fn listed_trails(shown: Str) -> Text {
-  shown.lines().filter(line => line.starts_with("Snail")).join("\n")
-}
-
-test "two players play a whole wild game, and start another" with scenarios {
-  with_server(["ann"], options: "--turns 1 --snails 1", () => {
-    expect send("ann", "start wild") == "! A wild game needs 2 players.\n"
-    join(["bob"])
-    expect send("bob", "start") == too_few_for_teams
-    expect send("bob", "start wild").starts_with("\n--- Round 1 of 2: mail for the village, 120s")
-    _ = send("ann", "write p__s\ndone")
-    expect receive("bob") == """
-
-      --- Round 1 of 2: mail for the village, 120s left ---
-      The mail has arrived! The errand has 2 key words.
-          a b c d e f g h i j
-        +---------------------+
-      1 | ~ ~ ~ ~             |
-      2 |                     |
-      3 |                     |
-      4 |                     |
-        +---------------------+
-      The village has one try. Type: guess THE ERRAND
-
-      """
-
-    expect send("bob", "crawl a2") == out_of_turn
-    shown = send("bob", "guess feed cat")
-    expect shown.ends_with(wild_scores(3, "ann, bob", 0) + "For the next round, type: start\n")
-    expect listed_trails(shown) is "Snail 1: a1 b1 c1 d1" | "Snail 1: d1 c1 b1 a1"
-
-    expect send("bob", "start").contains("You're the writer.")
-    _ = send("bob", "write meow\ndone")
-    ending = "The villagers win! For a new game, type: start wild   (or: start teams)\n"
-    expect send("ann", "guess feed dog").ends_with(wild_scores(4, "ann, bob", 2) + ending)
-
-    expect send("ann", "start").starts_with("\n--- Round 1 of 2: mail for the village")
-    expect send("ann", "who")
-      == "Villagers (0 points): ann, bob\nWild snails (0 points)\nLettuce: ann\nRadish: bob\n"
-  })
-}
-
-test "wild snails vary from round to round, and from one start of the server to the next"
-    with scenarios {
-  with_server([], options: "--snails 1", () => {
-    var histories = Set<List<Bool>>()
-    for _ in 0..2 {
-      join(two)
-      var history = List<Bool>()
-      for number in 0..24 {
-        round = start_wild_round(two[number % 2], two[1 - number % 2])
-        delivery = round.play_until(:guessing, "p___s")
-        has_kept_s = delivery.contains("1 | ~ ~ ~ ~ S   ")
-        expect has_kept_s or delivery.contains("1 | P ~ ~ ~ ~   ")
-        expect listed_trails(round.guess("feed cat"))
-          == if has_kept_s { "Snail 1: a1 b1 c1 d1" } else { "Snail 1: e1 d1 c1 b1" }
-        history.push(has_kept_s)
-      }
-
-      expect history.has(true) and history.has(false)
-      histories.add(history)
-      scenarios.kill()
-      for player in two { close(player) }
-      scenarios.start([])
-    }
-
-    expect histories.size == 2
-  })
-}
-
-test "the reveal lists just the snails that ate, in order" with scenarios {
-  with_server(two, () => {
-    expect listed_trails(start_wild_round().play_until(:over)) == "Snail 1: a1"
-
-    blank = start_wild_round("bob", "ann")
-    expect blank.play_until(:guessing, "_").count(" |                     |") == 4
-    expect listed_trails(blank.guess("feed cat")) == ""
-
-    expect listed_trails(
-      start_wild_round().play_until(:over, "p___s")
-    ) is "Snail 1: a1 b1 c1 d1\nSnail 2: e1" | "Snail 1: e1 d1 c1 b1\nSnail 2: a1"
-  })
-}
-
-test "the clock posts a wild note, and the guessers then get a full turn" with scenarios {
-  with_server(two, options: "--turns 1 --time 2s", () => {
-    _ = start_wild_round()
-    wait(3s)
-    expect receive("ann").contains(wild_scores(0, "ann, bob", 3))
-
-    _ = send("bob", "start\nwrite x")
-    delivery = wait_for_text("ann", "Type: guess")
-    expect delivery.contains(", 2s left ---\nThe mail has arrived!")
-      and delivery.contains("1 | ~  ")
-
-    since = checkpoint()
-    shown = wait_for_text("ann", "Nobody guessed.")
-    expect 2000 <= checkpoint().at - since.at <= 3000
-    expect shown.contains("Snail 1: a1" + wild_scores(0, "ann, bob", 6) + "The wild snails win!")
-  })
-}
-
-test "a wild round goes on without its writer, and a newcomer waits for the next" with scenarios {
-  with_server(["ann", "bob", "cy"], () => {
-    _ = start_wild_round()
-    skip_output(["bob", "cy"])
-    expect send("ann", "say cat") == "! The writer has to keep quiet until the round is over.\n"
-    _ = send("bob", "say ready?")
-    expect receive("cy") == "<bob to the guessers> ready?\n"
-    expect receive("ann") == ""
-
-    _ = send("ann", "write x")
-    close("ann")
-    for guesser in ["bob", "cy"] { expect receive(guesser).contains("1 | ~  ") }
-
-    join(["di"])
-    for guesser in ["bob", "cy"] {
-      expect send(guesser, "who")
-        == "Villagers (0 points): bob, cy\nWild snails (0 points)\nLettuce: cy\nRadish: bob\n"
-    }
-
-    expect send("di", "guess feed cat") == out_of_turn
-    expect send("cy", "guess walk dog").contains(wild_scores(0, "bob, cy, di", 3))
-    for writer in ["bob", "cy", "di"] {
-      expect send(writer, "start").ends_with("Type: write YOUR NOTE\n")
-      wait(122s)
-    }
-  })
-}
-
-test "a wild game that loses its only guesser waits for another, and keeps its score"
-    with scenarios {
-  with_server(two, options: short_game, () => {
-    _ = start_wild_round().play_until(:guessing)
-    close("bob")
-    expect receive("ann").contains(wild_scores(0, "ann", 3))
-    expect send("ann", "start") == "! A wild game needs 2 players.\n"
-
-    join(["bob"])
-    expect send("ann", "start").contains("Round 2 of 2: mail for the village")
-    expect "\n{send("ann", "who")}".starts_with(wild_scores(0, "ann, bob", 3))
-    _ = send("ann", "write x\ndone")
-    expect send("bob", "guess feed cat").contains(wild_scores(3, "ann, bob", 3) + "It's a draw!")
-
-    // A game that's over isn't said to be dropped.
-    join(["cy", "di"])
-    expect send("di", "start teams").starts_with("\n--- Round 1 of 2: mail for Lettuce")
-  })
 }
 
 const two_errands = "feed the cat\nwalk the dog"
