@@ -2,7 +2,7 @@
 part of note
 
 proof fn avoided_word_is_absent(page: Grid, spelling: Str) {
-  require not spelling.is_empty(), avoids_spelling(page, spelling, true)
+  require not spelling.is_empty(), avoids_in_reading_order(page, spelling, true)
   claim not letters_in(page.marks).contains(spelling)
 
   prove every at in 0..letters_in(page.marks).size + 1 {
