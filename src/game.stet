@@ -6,7 +6,8 @@ import ./round { Role, Round, View, are_remains }
 import ./snails { Snails }
 import ./verdict { Verdict, is_deserved }
 
-pub const min_team_size = 2  // A writer and a guesser.
+pub const min_team_size = 2     // A writer and a guesser, on each team.
+pub const min_wild_players = 2  // A writer and a guesser, in all.
 
 // In a wild game, everyone is a villager, and the server crawls the snails.
 pub table Kind | title: Str {
@@ -26,13 +27,16 @@ pub fn Team.other(self) -> Team {
 pub type Turns = Int where it >= 1
 pub type TurnTime = Duration where it >= 1s
 
-// `turns` is how many times each team plays the villagers. A wild game has twice that many rounds.
+// `turns` is how many times each team plays the villagers.
 pub data Rules {
   turns: Turns,
   snail_count: snails.Count,
   appetite: snails.Count,
   turn_time: TurnTime,
 }
+
+// The length of a game of either kind. The host may give any Int, so twice that may not fit in one.
+pub fn Rules.rounds(self) -> i128 { 2 * i128(@turns) }
 
 pub data Player { name: Text, team: Team, role: Role }
 
@@ -121,7 +125,7 @@ pub Refusal is Shown {
       :too_few_players => "Each team needs {min_team_size} players. Type: who   (or: start wild)"
       :lopsided(larger) =>
         "Each team needs {min_team_size} players. Someone on {larger.title} has to type: switch"
-      :alone => "A wild game needs {min_team_size} players."
+      :alone => "A wild game needs {min_wild_players} players."
       :team_game_unfinished => "There are enough players to finish the team game first. Type: who"
       :writer_talking => "The writer has to keep quiet until the round is over."
     }
@@ -183,7 +187,7 @@ pub fn Game.is_over(self) -> Bool {
 
   claim result == (@turn() is none and @round_number == 2 * @rules.turns)
 
-  @round_number / 2 == @rules.turns and @turn() is none
+  @round_number == @rules.rounds() and @turn() is none
 }
 
 pub fn Game.is_unfinished(self) -> Bool { @round_number > 0 and not @is_over() }
@@ -340,7 +344,7 @@ fn Game.check_start(self, kind: Kind) {
       fail Refusal.too_few_players
     }
     :wild => {
-      if @players.size < min_team_size { fail Refusal.alone }
+      if @players.size < min_wild_players { fail Refusal.alone }
       if @kind is :teams and @is_unfinished() and has_enough_for_teams {
         fail Refusal.team_game_unfinished
       }

@@ -114,6 +114,14 @@ test "the host's options and errand are the ones that are played" with scenarios
   })
 }
 
+test "the most turns that a host can ask for are counted right" with scenarios {
+  with_server(two, options: "--turns {Int.max_value()}", () => {
+    round = start_wild_round()
+    expect round.briefing.contains("Round 1 of 18446744073709551614:")
+    expect round.play_until(:over).ends_with("For the next round, type: start\n")
+  })
+}
+
 test "with no options, each start of the server deals the standard list afresh" with scenarios {
   scenarios.run(main, settings: ["--listen", "127.0.0.1:8090"], () => {
     var briefings = Set<Text>()

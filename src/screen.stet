@@ -2,7 +2,7 @@
 part proofs/screen
 
 import ./errand { Errand }
-import ./game { Game, Player, Team, min_team_size }
+import ./game { Game, Player, Team, min_team_size, min_wild_players }
 import ./grid { Grid, Square, picture }
 import ./round { Guess, Mail, Role, View }
 import ./verdict { Verdict }
@@ -15,7 +15,7 @@ pub const help = """
 
   start           begin the next round, of the kind last played
   start teams     play team against team, with {min_team_size} or more on each
-  start wild      play together against wild snails, with {min_team_size} or more in all
+  start wild      play together against wild snails, with {min_wild_players} or more in all
   write TEXT      draft your note, where / starts a row and _ leaves a square blank
   redeal          take a new errand, once a round, before you post your note
   crawl a1 b1 b2  send a snail along these squares
@@ -30,7 +30,7 @@ pub const help = """
 
 const lobby = """
   When each team has {min_team_size} players, type: start   (or: help, who, switch)
-  Any {min_team_size} or more can play against wild snails. Type: start wild
+  Any {min_wild_players} or more can play against wild snails. Type: start wild
   """
 
 // A wild game's players see the teams too, so that they can arrange a team game.
@@ -81,7 +81,7 @@ pub fn look(game: Game, name: Str, time_left: Duration) -> Text {
 
   view = game.view(name) else return lobby
   clock = if game.turn() is none { "" } else { ", {time_left.seconds()}s left" }
-  rounds = 2 * i128(game.rules.turns)
+  rounds = game.rules.rounds()
   addressee = game.village_team()?.title else "the village"
   title = "--- Round {game.round_number} of {rounds}: mail for {addressee}{clock} ---"
   paragraphs = describe(view, game, game.player(name).role)
