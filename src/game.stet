@@ -280,7 +280,7 @@ pub fn Game.switch_team(edit self, name: Str) {
   player.team = player.team.other()
 }
 
-// After the last round, or if the kind changes, this begins a new game.
+// Starts the game's next round, or the first of a new game.
 pub fn Game.start_round(edit self, kind: Kind) {
   spec is_new_game = kind != (old @kind) or (old self).is_over()
   claim succeeds == (old self).may_start(kind)
@@ -318,21 +318,12 @@ pub fn Game.start_round(edit self, kind: Kind) {
   }
 
   @check_start(kind)
-  if kind != @kind or @is_over() { @reset(kind) }
+  if @needs_new_game(kind) { @reset(kind) }
   @round_number += 1
-  rng = if kind is :wild { some(random.new(@wild_rng.next())) } else { none }
-  @round = Round(@deck.deal(), Snails(@rules.snail_count, @rules.appetite), rng)
-
-  villagers = village_team_in(kind, @round_number)
-  for edit player in @players {
-    player.role = if kind is :wild or player.team == villagers { :guesser } else { :snail }
-  }
-
-  position =
-    @players.find_where(player => player.role is :guesser) else panic("there are villagers")
-  writer = @players.remove(position)
-  @writers_teams = proof_only(@writers_teams + [writer.team])
-  @players.push(Player { ..writer, role: :writer })
+  @round = deal_round(kind, @rules, edit @deck, edit @wild_rng)
+  assign_sides(edit @players, village_team_in(kind, @round_number))
+  writers_team = pick_writer(edit @players)
+  @writers_teams = proof_only(@writers_teams + [writers_team])
 }
 
 fn Game.check_start(self, kind: Kind) {
@@ -350,6 +341,34 @@ fn Game.check_start(self, kind: Kind) {
       }
     }
   }
+}
+
+fn Game.needs_new_game(self, kind: Kind) -> Bool { kind != @kind or @is_over() }
+
+// These three take just the fields that they need, since the game's claims don't hold between them.
+fn deal_round(kind: Kind, rules: Rules, edit deck: Deck, edit wild_rng: Rng) -> Round {
+  rng = if kind is :wild { some(random.new(wild_rng.next())) } else { none }
+  Round(deck.deal(), Snails(rules.snail_count, rules.appetite), rng)
+}
+
+// Makes each villager a guesser, and everyone else a snail.
+fn assign_sides(edit players: List<Player>, village_team: Team?) {
+  for edit player in players {
+    player.role = if village_team is none or player.team == village_team {
+      :guesser
+    } else {
+      :snail
+    }
+  }
+}
+
+// The first guesser in line becomes the writer, and goes to the back. Returns the writer's team.
+fn pick_writer(edit players: List<Player>) -> Team {
+  position = players.find_where(player => player.role is :guesser) else panic("there are villagers")
+  writer = players.remove(position)
+  team = writer.team
+  players.push(Player { ..writer, role: :writer })
+  team
 }
 
 spec fn Game.may_start(self, kind: Kind) -> Bool {
