@@ -1,4 +1,6 @@
 // The players, their teams and the score, from one round to the next.
+part game/starting, game/moves
+
 import random { Rng }
 import ./deck { Deck }
 import ./grid { Square }
@@ -105,8 +107,6 @@ spec fn is_on_own_side(player: Player, village_team: Team?) -> Bool {
     :onlooker => true
   }
 }
-
-pub type Move = write(Text) | redeal | crawl(List<Square>) | guess(Text) | done
 
 pub type Refusal =
   | round_under_way
@@ -278,237 +278,6 @@ pub fn Game.switch_team(edit self, name: Str) {
   if @turn() is not none { fail Refusal.round_under_way }
   edit player = @players[@position_of(name)]
   player.team = player.team.other()
-}
-
-// Starts the game's next round, or the first of a new game.
-pub fn Game.start_round(edit self, kind: Kind) {
-  spec is_new_game = kind != (old @kind) or (old self).is_over()
-  claim succeeds == (old self).may_start(kind)
-  claim if fails { identical(self, old self) }
-  claim if succeeds { @kind == kind and @turn() == :writer }
-  claim if succeeds {
-    @round is some(current)
-      and current.page() is none
-      and current.trails().is_empty()
-      and not current.is_redealt()
-  }
-
-  claim if succeeds and is_new_game {
-    @round_number == 1 and @scores == Scores { teams: [0, 0], village: 0 }
-  }
-
-  // Within a game, the teams take turns and keep their points.
-  claim if succeeds and not is_new_game {
-    (kind is :wild or @village_team() != (old self).village_team())
-      and @scores == old @scores
-      and @round_number == old @round_number + 1
-  }
-
-  claim if succeeds and kind is :teams {
-    every player in @players { (player.role is :snail) == (player.team != @village_team()) }
-  }
-
-  // In a wild game, whoever has waited longest writes and goes to the back. Everyone else guesses.
-  claim if succeeds and kind is :wild {
-    @players.size == (old @players).size
-      and @players.last() == Player { ..(old @players)[0], role: :writer }
-      and every at in 1..@players.size {
-        @players[at - 1] == Player { ..(old @players)[at], role: :guesser }
-      }
-  }
-
-  @check_start(kind)
-  if @needs_new_game(kind) { @reset(kind) }
-  @round_number += 1
-  @round = deal_round(kind, @rules, edit @deck, edit @wild_rng)
-  assign_sides(edit @players, village_team_in(kind, @round_number))
-  writers_team = pick_writer(edit @players)
-  @writers_teams = proof_only(@writers_teams + [writers_team])
-}
-
-fn Game.check_start(self, kind: Kind) {
-  if @turn() is not none { fail Refusal.round_under_way }
-  has_enough_for_teams = @players.size >= 2 * min_team_size
-  match kind {
-    :teams => if Team.all.first_where(team => @team_size(team) < min_team_size) is some(short) {
-      if has_enough_for_teams { fail Refusal.lopsided(short.other()) }
-      fail Refusal.too_few_players
-    }
-    :wild => {
-      if @players.size < min_wild_players { fail Refusal.alone }
-      if @kind is :teams and @is_unfinished() and has_enough_for_teams {
-        fail Refusal.team_game_unfinished
-      }
-    }
-  }
-}
-
-fn Game.needs_new_game(self, kind: Kind) -> Bool { kind != @kind or @is_over() }
-
-// These three take just the fields that they need, since the game's claims don't hold between them.
-fn deal_round(kind: Kind, rules: Rules, edit deck: Deck, edit wild_rng: Rng) -> Round {
-  rng = if kind is :wild { some(random.new(wild_rng.next())) } else { none }
-  Round(deck.deal(), Snails(rules.snail_count, rules.appetite), rng)
-}
-
-// Makes each villager a guesser, and everyone else a snail.
-fn assign_sides(edit players: List<Player>, village_team: Team?) {
-  for edit player in players {
-    player.role = if village_team is none or player.team == village_team {
-      :guesser
-    } else {
-      :snail
-    }
-  }
-}
-
-// The first guesser in line becomes the writer, and goes to the back. Returns the writer's team.
-fn pick_writer(edit players: List<Player>) -> Team {
-  position = players.find_where(player => player.role is :guesser) else panic("there are villagers")
-  writer = players.remove(position)
-  team = writer.team
-  players.push(Player { ..writer, role: :writer })
-  team
-}
-
-spec fn Game.may_start(self, kind: Kind) -> Bool {
-  has_team_rounds_left = @kind is :teams and 0 < @round_number < 2 * @rules.turns
-  @turn() is none and match kind {
-    :teams => every team: Team { @players.count(player => player.team == team) >= 2 }
-    :wild => @players.size >= 2 and not (has_team_rounds_left and @players.size >= 4)
-  }
-}
-
-pub fn Game.play(edit self, name: Str, move: Move) {
-  claim if succeeds { (old self).turn() == @player(name).role }
-  claim leaves_the_rest_alone(old self, self, move, succeeds)
-  claim if move is :write(text) { follows_write_rules(old self, self, name, text, succeeds) }
-  claim if move is :redeal { follows_redeal_rules(old self, self, name, succeeds) }
-  claim if move is :crawl(trail) { follows_crawl_rules(old self, self, name, trail, succeeds) }
-  claim if move is :guess(text) and succeeds { follows_guess_rules(old self, self, name, text) }
-
-  role = @player(name).role
-  village_team = @village_team()
-  if @turn() is none { fail Refusal.no_round }
-  edit current = @round else panic("a turn belongs to a round")
-  match move {
-    :write(text) => current.write(role, text)
-    :redeal => current.redeal(role, edit @deck)
-    :crawl(trail) => current.crawl(role, trail)
-    :done => current.finish(role)
-    :guess(text) => {
-      verdict = current.make_guess(role, text)
-      edit score = if village_team is some(team) {
-        @scores.teams[Int(team)]
-      } else {
-        @scores.village
-      }
-
-      score += verdict.points
-    }
-  }
-
-  spec played = self
-  @skip_empty_turns()
-
-  // A guess leaves no turn to skip. Saying so keeps the proof of its points quick.
-  prove if move is :guess(_) { identical(self, played) }
-}
-
-// Only a guess scores, and only for the villagers. Only a redeal changes the errand. No other move
-// touches the note or the trails, but for posting a note to wild snails.
-spec fn leaves_the_rest_alone(before: Game, after: Game, move: Move, is_accepted: Bool) -> Bool {
-  scores_only_for_villagers = every team: Team {
-    team == after.village_team() or after.score(team) == before.score(team)
-  }
-
-  has_same_deal = if before.round is some(earlier) {
-    after.round is some(current) and current.has_same_deal(earlier)
-  } else {
-    true
-  }
-
-  feeds_wild_snails = is_accepted and move is :done and after.kind is :wild
-  scores_only_for_villagers
-    and (after.scores == before.scores or (is_accepted and move is :guess(_)))
-    and (has_same_deal or (is_accepted and move is :redeal))
-    and (after.round?.page() == before.round?.page() or move is :write(_) | :redeal)
-    and (after.round?.trails() == before.round?.trails() or move is :crawl(_) or feeds_wild_snails)
-}
-
-// In the writer's turn, a note that fits is refused only for a forbidden word. The round gets it
-// just as it was typed.
-spec fn follows_write_rules(
-  before: Game,
-  after: Game,
-  name: Str,
-  text: Str,
-  is_accepted: Bool,
-) -> Bool {
-  is_on_page = after.round?.page() is some(page) and grid.is_layout_of(text, page)
-  (is_on_page or not is_accepted)
-    and if before.round_awaiting(name, :writer) is some(earlier)
-        and grid.lay_out(text) returns page {
-          is_accepted == earlier.allows_page(page)
-        }
-}
-
-// Only the writer can change the errand, just once, and only before the note is posted. That
-// doesn't end the turn, and keeps the draft just when the new errand allows it. A refused redeal
-// changes nothing.
-spec fn follows_redeal_rules(before: Game, after: Game, name: Str, is_accepted: Bool) -> Bool {
-  is_allowed = before.round_awaiting(name, :writer) is some(earlier) and not earlier.is_redealt()
-  is_used_up = after.round is some(current) and current.is_redealt()
-  is_accepted == is_allowed
-    and (if is_accepted { is_used_up } else { identical(after, before) })
-    and after.turn() == before.turn()
-    and if after.round is some(current) {
-      may_stay = before.round?.page() is some(draft) and current.allows_page(draft)
-      current.page() == if may_stay { before.round?.page() } else { none }
-    }
-}
-
-// In the snails' turn, a trail is refused only for breaking its rule. The round gets it just as it
-// was given.
-spec fn follows_crawl_rules(
-  before: Game,
-  after: Game,
-  name: Str,
-  trail: [Square],
-  is_accepted: Bool,
-) -> Bool {
-  is_added = before.round is some(earlier)
-    and after.round is some(current)
-    and current.trails() == earlier.trails() + [trail]
-  (is_added or not is_accepted)
-    and if before.round_awaiting(name, :snail) is some(earlier) {
-      is_accepted == earlier.allows_trail(trail)
-    }
-}
-
-// A guess earns the guesser's side just the points of the verdict that everyone is then shown.
-spec fn follows_guess_rules(before: Game, after: Game, name: Str, text: Str) -> Bool {
-  team = after.player(name).team
-  after.view(name) is some(:revealed(errand, _, some(guess)))
-    and guess.text == text
-    and is_deserved(errand, text, guess.verdict)
-    and match after.kind {
-      :teams => after.score(team) == before.score(team) + points_for(guess.verdict)
-      :wild => after.village_score() == before.village_score() + points_for(guess.verdict)
-    }
-}
-
-// The round, if the player has this role and it's that role's turn.
-spec fn Game.round_awaiting(self, name: Str, role: Role) -> Round? {
-  if @turn() == role and @player(name).role == role { @round } else { none }
-}
-
-spec fn points_for(verdict: Verdict) -> Int {
-  match verdict {
-    :right => 3
-    :partly_right => 1
-    :wrong => 0
-  }
 }
 
 // Ends the current turn with whatever has been done so far.
