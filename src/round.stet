@@ -13,7 +13,14 @@ pub type Role = writer | snail | guesser | onlooker
 
 pub data Guess { text: Text, verdict: Verdict }
 
-type Stage = writing | nibbling | guessing | over
+// A round goes through these in order of their steps, though it may skip some. The claims compare
+// steps to say that it never goes back, and that no side loses its turn.
+table Stage | step: Int {
+  writing   | 1
+  nibbling  | 2
+  guessing  | 3
+  over      | 4
+}
 
 // While the stage is `writing`, the note is the writer's draft.
 pub type Round {
@@ -38,7 +45,7 @@ pub type Round {
   // A round only goes forward, and what was done in a turn stays as it is once that turn is over.
   claim every method {
     @is_wild() == (old self).is_wild()
-      and Int(@stage) >= Int(old @stage)
+      and @stage.step >= old @stage.step
       and (old @stage is :writing or @note == old @note)
       and (old @stage == @mealtime() or @snails == old @snails)
       and (old @stage is :guessing or @guess == old @guess)
@@ -49,7 +56,7 @@ pub type Round {
   // What has been eaten stays eaten, and once there's a note, no side loses its turn.
   claim every method except [crawl] { @snails == old @snails or @has_met_wild_snails(old self) }
   claim every method {
-    @note is none or Int(@stage) <= Int(old @stage) + 1 or (@is_wild() and @stage is :guessing)
+    @note is none or @stage.step <= old @stage.step + 1 or (@is_wild() and @stage is :guessing)
   }
 
 pub type Refusal =
@@ -122,7 +129,7 @@ pub spec fn Round.allows_trail(self, trail: [Square]) -> Bool { @snails.may_craw
 pub spec fn Round.has_only_moved_on(self, earlier: Round) -> Bool {
   @has_same_deal(earlier)
     and @note == earlier.note
-    and Int(@stage) >= Int(earlier.stage)
+    and @stage.step >= earlier.stage.step
     and (@snails == earlier.snails or @has_met_wild_snails(earlier))
 }
 
@@ -206,18 +213,30 @@ pub fn Round.finish(edit self, role: Role) {
 
 // Moves on with whatever has been done so far.
 pub fn Round.end_turn(edit self) {
-  claim @stage is :over or Int(@stage) > Int(old @stage)
+  claim @stage is :over or @stage.step > old @stage.step
   claim @note == old @note
 
-  @stage = match @stage {
-    :writing if @note is not none => :nibbling
-    :nibbling => :guessing
-    :writing | :guessing | :over => :over
+  match @stage {
+    :writing => @end_writing()
+    :nibbling => @stage = :guessing
+    :guessing | :over => @stage = :over
+  }
+}
+
+// Posts the draft, if there is one. Wild snails eat it at once, and a team's snails get a turn.
+fn Round.end_writing(edit self) {
+  proved require @stage is :writing
+
+  posted = @note else {
+    @stage = :over
+    return
   }
 
-  if @stage is :nibbling and @note is some(posted) and edit @wild_rng is some(rng) {
+  if edit @wild_rng is some(rng) {
     wild.forage(edit @snails, posted.page, edit rng)
     @stage = :guessing
+  } else {
+    @stage = :nibbling
   }
 }
 
