@@ -26,6 +26,9 @@ pub fn Team.other(self) -> Team {
   if self is :lettuce { :radish } else { :lettuce }
 }
 
+// Those who share a score.
+pub type Side = team(Team) | villagers | wild_snails
+
 pub type Turns = Int where it >= 1
 pub type TurnTime = Duration where it >= 1s
 
@@ -160,11 +163,29 @@ pub fn Game.wild_snails_score(self) -> Int {
   finished_rounds * Verdict.right.points - @village_score()
 }
 
-pub fn Game.leader(self) -> Team? {
-  claim (result is none) == (@score(:lettuce) == @score(:radish))
-  claim if result is some(team) { @score(team) > @score(team.other()) }
+// The side with more points, or none if they're level.
+pub fn Game.leader(self) -> Side? {
+  claim (result is none) == match @kind {
+    :teams => @score(:lettuce) == @score(:radish)
+    :wild => @village_score() == @wild_snails_score()
+  }
 
-  Team.all.first_where(team => @score(team) > @score(team.other()))
+  claim if result is some(side) {
+    match side {
+      :team(team) => @kind is :teams and @score(team) > @score(team.other())
+      :villagers => @kind is :wild and @village_score() > @wild_snails_score()
+      :wild_snails => @kind is :wild and @wild_snails_score() > @village_score()
+    }
+  }
+
+  match @kind {
+    :teams => ahead(:team(:lettuce), @score(:lettuce), :team(:radish), @score(:radish))
+    :wild => ahead(:villagers, @village_score(), :wild_snails, @wild_snails_score())
+  }
+}
+
+fn ahead(one: Side, its_points: Int, other: Side, others_points: Int) -> Side? {
+  if its_points > others_points { one } else if others_points > its_points { other } else { none }
 }
 
 // The team that plays the villagers, or none if everyone does.

@@ -2,7 +2,7 @@
 part proofs/screen
 
 import ./errand { Errand }
-import ./game { Game, Player, Team, min_team_size, min_wild_players }
+import ./game { Game, Player, Side, Team, min_team_size, min_wild_players }
 import ./grid { Grid, Square, picture }
 import ./round { Guess, Mail, Role, View }
 import ./verdict { Verdict }
@@ -35,32 +35,39 @@ const lobby = """
 
 // A wild game's players see the teams too, so that they can arrange a team game.
 pub fn who(game: Game, role: Role) -> Text {
-  scores = scoreboard(game, role)
-  if game.kind is :teams { return scores }
   known = players_known_to(role, game)
-  "{scores}\n{Team.all.map(team => "{team.title}: {members(team, known)}").join("\n")}"
+  teams = team_lines(game, known)
+  if game.kind is :wild { "{wild_lines(game, known)}\n{teams}" } else { teams }
 }
 
 fn scoreboard(game: Game, role: Role) -> Text {
   known = players_known_to(role, game)
+  if game.kind is :wild { wild_lines(game, known) } else { team_lines(game, known) }
+}
+
+fn team_lines(game: Game, players: [Player]) -> Text {
+  Team.all.map(team => team_line(team, game, players)).join("\n")
+}
+
+// The teams have no points in a wild game.
+fn team_line(team: Team, game: Game, players: [Player]) -> Text {
+  members = roster(players.filter(player => player.team == team))
   match game.kind {
-    :teams => Team.all
-      .map(team => "{team.title} ({points(game.score(team))}): {members(team, known)}")
-      .join("\n")
-    :wild => """
-      Villagers ({points(game.village_score())}): {roster(known)}
-      Wild snails ({points(game.wild_snails_score())})
-      """
+    :teams => "{team.title} ({points(game.score(team))}): {members}"
+    :wild => "{team.title}: {members}"
   }
+}
+
+fn wild_lines(game: Game, players: [Player]) -> Text {
+  """
+    Villagers ({points(game.village_score())}): {roster(players)}
+    Wild snails ({points(game.wild_snails_score())})
+    """
 }
 
 fn players_known_to(role: Role, game: Game) -> List<Player> {
   turn = game.turn()
   game.players.filter(player => not player.is_hidden(role, turn))
-}
-
-fn members(team: Team, players: [Player]) -> Text {
-  roster(players.filter(player => player.team == team))
 }
 
 fn roster(players: [Player]) -> Text {
@@ -223,26 +230,20 @@ fn trail_line(number: Int, trail: [Square]) -> Text {
 }
 
 fn what_next(game: Game) -> Text {
-  if not game.is_over() {
-    villagers = game.village_team() else return "For the next round, type: start"
-    return "{villagers.other().title} writes next. Type: start"
+  if game.is_over() {
+    starts = if game.kind is :wild { "start wild   (or: start teams)" } else { "start" }
+    return "{ending(game.leader())} For a new game, type: {starts}"
   }
 
-  if game.kind is :wild {
-    return "{wild_ending(game)} For a new game, type: start wild   (or: start teams)"
-  }
-
-  ending = if game.leader() is some(team) { "{team.title} wins!" } else { "It's a draw!" }
-  "{ending} For a new game, type: start"
+  villagers = game.village_team() else return "For the next round, type: start"
+  "{villagers.other().title} writes next. Type: start"
 }
 
-fn wild_ending(game: Game) -> Str {
-  lead = game.village_score() - game.wild_snails_score()
-  if lead > 0 {
-    "The villagers win!"
-  } else if lead < 0 {
-    "The wild snails win!"
-  } else {
-    "It's a draw!"
+fn ending(winner: Side?) -> Text {
+  match winner {
+    some(:team(team)) => "{team.title} wins!"
+    some(:villagers) => "The villagers win!"
+    some(:wild_snails) => "The wild snails win!"
+    none => "It's a draw!"
   }
 }
