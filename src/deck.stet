@@ -27,8 +27,8 @@ pub BadList is Shown {
 pub fn parse(list: Str, seed: u64) -> Deck {
   var errands = List<Errand>()
   for index, line in list.trim_prefix("\u{feff}").lines() {
-    text = without_comment(line).trim()
-    if text.is_empty() or text.starts_with("#") { continue }
+    text = without_comment(line)
+    if text.is_empty() { continue }
     errands.push(errand.parse(text) catch why { fail BadList.bad_line(index + 1, why) })
   }
 
@@ -36,8 +36,12 @@ pub fn parse(list: Str, seed: u64) -> Deck {
   Deck { errands: Frozen.of(errands), rng: random.new(seed) }
 }
 
-// A # starts a comment after a space or a tab, and so not in "learn C# today".
-fn without_comment(line: Str) -> Str { line.cut_text(" #").0.cut_text("\t#").0 }
+// Returns the rest of the line, trimmed. A # starts a comment after a space or a tab, or with
+// nothing but blanks before it, and so not in "learn C# today".
+fn without_comment(line: Str) -> Str {
+  text = line.trim()
+  if text.starts_with("#") { "" } else { text.cut_text(" #").0.cut_text("\t#").0.trim() }
+}
 
 // No errand comes up again until the whole list has been dealt.
 pub fn Deck.deal(edit self) -> Errand {

@@ -17,6 +17,7 @@ test "an errand with no comment is its whole line" {
 }
 
 expect parse("# nothing\n\n", 0) fails :empty
+expect parse("\u{c}# after a form feed\n\r# after a return", 0) fails :empty
 expect parse("bake\n\nto the\n", 0) fails :bad_line(3, :no_key_word)
 expect parse("x".repeat(201), 0) fails :bad_line(1, :too_long)
 expect parse(standard_list, 0).errands.all(chore => chore.key_word_count() == 2)
