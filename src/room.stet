@@ -73,6 +73,9 @@ fn Room.start(edit self, edit tx: Tx, kind: Kind) {
   @change_game(edit tx, game => game.start_round(kind))
 }
 
+// This goes around `change_game`, which would send the new screens at once, and only to those whose
+// view has changed. Here they follow the news, and the news depends on what became of the draft.
+// The turn stays the same, so there's no clock to restart.
 fn Room.redeal(edit self, edit tx: Tx, name: Str) {
   claim @time_left == old @time_left
 
