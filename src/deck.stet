@@ -40,7 +40,11 @@ pub fn parse(list: Str, seed: u64) -> Deck {
 // nothing but blanks before it, and so not in "learn C# today".
 fn without_comment(line: Str) -> Str {
   text = line.trim()
-  if text.starts_with("#") { "" } else { text.cut_text(" #").0.cut_text("\t#").0.trim() }
+  for at in text.find_or_end('#')..text.size {
+    if text[at] == '#' and (at == 0 or text[at - 1] is ' ' | '\t') { return text[..at].trim() }
+  }
+
+  text
 }
 
 // No errand comes up again until the whole list has been dealt.
