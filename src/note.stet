@@ -41,7 +41,8 @@ fn check_word(page: Grid, word: Word, direction: Direction) fails ForbiddenWord 
   for variant in word.variants { check_spelling(page, variant, word.is_key, direction) }
 }
 
-fn check_spelling(page: Grid, spelling: Str, is_key: Bool, direction: Direction)
+// Without `inline`, checking a note takes about 4% more instructions.
+inline fn check_spelling(page: Grid, spelling: Str, is_key: Bool, direction: Direction)
     fails ForbiddenWord {
   claim succeeds == avoids_spelling(page, spelling, is_key, direction)
 
