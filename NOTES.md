@@ -27,13 +27,17 @@
 - Little words are single letters and those listed in src/word.stet. The rest are key words.
 - In an errand or a guess, single letters with only a full stop between them are one word. So "T.V."
   and "T.V's" are TV, but "T. V." and "Ph.D." are two words each.
+- A key word's regular plural or singular is both forbidden in the note and accepted in the guess.
+  A few non-words count too, though not the false singulars listed in src/plural.stet.
 - A hyphen splits words, both for what's forbidden and for counting key words. So "buy ice-cream" is
-  refused as a guess for "buy icecream", which has only two.
+  refused as a guess for "buy icecream", which has only two. An accepted guess is judged a second
+  time, with every hyphen between two letters left out of both errand and guess. It earns the better
+  verdict, unless that reading would refuse it.
 - A note is checked for forbidden words in reading order, and then down each column by itself.
   Digits split a word as punctuation does. A key word is forbidden even inside a longer word. A
   little word is forbidden only whole, split or not, and only in reading order. It can begin or end
-  at a row's end, so "bake a cake" forbids ABRACADABR/A, but not at an apostrophe between two letters
-  of a row.
+  at a row's end, so "bake a cake" forbids ABRACADABR/A, but not at an apostrophe between two
+  letters of a row.
 - A note is 4 rows of 10 squares, in ASCII capitals, wrapped at spaces. It can't contain `~`.
 - A guess is refused, and isn't used up, if it has no key word, more than the errand has, or a
   character outside ASCII, such as a curly quote.

@@ -1,10 +1,39 @@
 # Snails Ate the Mail
 
-A word game where one team writes a message to survive nibbling, and the other chooses which
-letters to eat. It's a TCP server for 2 to 100 players, who need only a line-by-line client. Teams
-take four, but two can play together against wild snails.
+Snails Ate the Mail is a word game for 2 to 100 players. A villager gets a secret errand, such as
+"feed the cat", and writes a short note about it without using the errand's own words. The other
+team are snails, who eat trails through the note. The writer's teammates then try to guess the
+errand from what's left.
+
+One person hosts the server, and everyone connects with a line-by-line client, such as nc or telnet.
+A team game takes four players, but two can play together against wild snails.
+
+## A first round
+
+In this folder, build the server and start it. This example gives it a list of just one errand, and
+plenty of time.
+
+    stet build
+    echo "feed the cat" > tmp/list.txt
+    tmp/main --listen 127.0.0.1:7000 --errands tmp/list.txt --snails 2 --time 10m
+
+Open four more terminals, and run `nc 127.0.0.1 7000` in each. Give the names `ann`, `bob`, `cy` and
+`di`, in that order. That puts ann and cy on team Lettuce, and bob and di on team Radish. Then type
+these lines, each in its player's terminal.
+
+| Player | Types | What happens |
+|-|-|-|
+| ann | `start` | She is the writer. She and the snails, bob and di, see the errand. |
+| ann | `write puss wants fish` | She sees her draft on a grid. |
+| ann | `done` | The note is posted, and the snails see it. |
+| bob | `crawl b1 b2 c2` | The first snail eats three letters. |
+| di | `crawl j1` | The second snail eats one, and the remains go to cy. |
+| cy | `guess feed my cat` | The round ends. |
+
+Everyone then sees the reveal, where `~` is a snail's slime.
 
 ```
+--- Round 1 of 6: mail for Lettuce ---
 The guess was:  feed my cat
 The errand was: feed the cat
 Errand done! 3 points.
@@ -16,15 +45,15 @@ Errand done! 3 points.
 3 |                     |     3 |                     |
 4 |                     |     4 |                     |
   +---------------------+       +---------------------+
+Lettuce (3 points): ann, cy
+Radish (0 points): bob, di
+Radish writes next. Type: start
 ```
 
 ## Hosting
 
-    stet build
-    tmp/main --listen 127.0.0.1:7000
-
-For players on other machines, listen on an address that they can reach. There are no passwords,
-and nothing is encrypted or saved.
+The server needs only `--listen`. For players on other machines, give an address that they can
+reach. There are no passwords, and nothing is encrypted or saved. Ctrl-C stops the server.
 
 | Option | Default | Meaning |
 |-|-|-|
@@ -36,25 +65,27 @@ and nothing is encrypted or saved.
 
 ## Playing
 
-Connect with any line client, such as nc or telnet, and give a name. You join team Lettuce or team
-Radish. When each has two players, anyone can type `start teams` to begin a round.
+Connect and give a name, and you join Lettuce or Radish. At any time you can type `help` for the
+commands, `look` to see the round again, `who` for the teams and the score, or `quit` to leave. You
+talk with `say TEXT`, and between rounds you can change teams with `switch`. NOTES.md has the finer
+points of the rules.
 
-1. One villager gets a secret errand, and drafts a note without the errand's own words, across or
-   down: `write puss wants fish`. A `/` starts a row and `_` leaves a square blank. `done` posts it.
-2. The other team are the snails, and know the errand too. Any of them can send a snail up, down
-   and sideways across the note: `crawl b1 b2 c2`. The mail goes when every snail has eaten, or at
-   `done`.
-3. The writer's teammates get the remains, and one try: `guess feed my cat`. They score 3 points
-   for all of the errand's key words, or 1 for some. Little words such as "the" don't count.
-4. Everyone sees the original, and the teams swap places.
+### A team game
 
-A writer who's stuck can type `redeal` for the list's next errand, once in a round of either kind,
-until the note is posted. It costs no points, but the clock runs on. Everyone is told, and the old
-errand then counts for nothing. Any draft stays, unless it has one of the new errand's words.
+When each team has two players, anyone can type `start teams` to begin a round.
 
-The other commands are `say TEXT`, `look`, `who`, `switch`, `help` and `quit`.
+1. One villager gets a secret errand, and drafts a note with `write`. The note can't have the
+   errand's own words, across or down. A `/` starts a row, and `_` leaves a square blank. `done`
+   posts the note.
+2. The other team are the snails, and know the errand too. Any of them can use `crawl` to send a
+   snail up, down and sideways across the note. The mail goes when every snail has eaten, or when
+   one of them types `done`.
+3. The writer's teammates get the remains, and one `guess` between them. They score 3 points for all
+   of the errand's key words, or 1 for some. Little words such as "the" don't count.
+4. Everyone sees the original, and the teams swap places. After the last round, the team with more
+   points wins.
 
-## The wild game
+### A wild game
 
 `start wild` needs just two players, on any teams. Everyone is a villager, and the server crawls the
 snails.
@@ -62,11 +93,17 @@ snails.
 1. Whoever has waited longest, since joining or last writing, writes the note.
 2. As soon as it's posted, the snails eat, one after another. Food is any uneaten square that isn't
    blank. A snail starts on food, and each step takes it along a shortest way to the nearest food.
-   Its start and its ties are drawn at random. Blank and slimed squares count against its appetite,
-   and it stops only when that's used up or no food is left.
-3. Everyone else gets the remains, and one try between them. The villagers earn 3, 1 or 0 points,
-   and the snails get the rest of the 3. With no note or no guess, they get all 3.
+   Its start and its ties are drawn at random. It stops only when its appetite is used up or no food
+   is left.
+3. Everyone else gets the remains, and one guess between them. The villagers earn 3, 1 or 0 points,
+   and the snails get the rest of the 3. With no note or no guess, the snails get all 3.
 4. The reveal lists each trail, as in `Snail 1: b1 b2 c2`.
+
+### In either kind of game
+
+A writer who's stuck can type `redeal` for the list's next errand, once in a round, until the note
+is posted. It costs no points, but the clock runs on. Everyone is told, and the old errand then
+counts for nothing. Any draft stays, unless it has one of the new errand's words.
 
 Plain `start` means the kind last played, or a team game in a room that's new or has emptied.
 Starting the other kind drops an unfinished game and its points. But `start wild` is refused while a
@@ -77,91 +114,49 @@ below the score, so that you can arrange a team game.
 
 - A note may misspell a word, write it backward or bend it around a corner.
 - Only key words are judged, so "turn off the light" counts for "turn on the light".
+- Plurals and singulars go by their endings alone, and need three letters. So CAFE counts for CAVES,
+  but AX doesn't for AXES.
 - A player who reconnects is a newcomer. They watch until the next round, and may be on the other
   team.
 
 ## What's proved, and what's tested
 
-Proved, for every input, of each call that doesn't panic:
-- **Forbidden words.** A note that fits the grid is refused exactly when it spells one of the
-  errand's words, or a key word's regular plural or singular. Splitting the word with spaces,
-  punctuation, digits or a row's end makes no difference. A key word counts in reading order or down
-  one column, and a little word only in reading order. A little word is allowed inside a longer one,
-  as THE is in OTHER, and T in DON'T.
-- **Trails.** A round has the game's number of snails and their appetite. In the snails' turn, a
-  trail is accepted exactly when a snail is still hungry, the trail has at least one square and fits
-  its appetite, and each square shares a side with the one before.
-- **Wild snails.** However a wild round's note is posted, its snails have eaten before anyone can
-  move again. Their trails keep to the rule above. Each starts on food, takes every step toward the
-  nearest food, and stops short of its appetite only if no food is left. None stays home while there
-  is food.
-- **Positions.** Each character of a note lands on the square that wrapping gives it, and a posted
-  note never changes. Only a crawl, or posting a wild round's note, changes the trails. In the
-  remains, each square on a trail is slime, and every other holds just what was written there.
-- **Screens.** A grid is drawn with each mark under its column's letter, and the reveal has the
-  original beside the remains. A player's screen is queued whole, for that player alone, unless
-  they've quit or are too far behind.
-- **Secrets.** During a round, guessers and onlookers learn nothing of the errand, the note or the
-  trails from their screens, from `who` or from a refused move, apart from the remains and the
-  number of key words once the mail arrives. Talk in a round is addressed just to those with the
-  speaker's role, and the writer can't talk.
-- **Starting.** A start is accepted exactly when no round is under way, there are enough players for
-  its kind, and it wouldn't drop a team game with four or more in the room. A refused start leaves
-  the game as it was. A change of kind begins at round 1, with no points.
-- **Turns.** Only the writer can write, a snail crawl and a guesser guess, each in their turn, and a
-  guess ends the round. Nobody gets a part in a round that's under way, and a player who leaves
-  doesn't end the turn of those who stay. In a team game, the writer and the guessers are on one
-  team, and the snails on the other. The teams alternate, and the game is over just when each has
-  finished the game's number of turns. A wild game has twice that many rounds. In each, the first in
-  line writes and goes to the back, and everyone else guesses.
-- **Redeals.** Nothing but a redeal changes a round's errand. One is accepted exactly when it's the
-  writer's first of the round and the note hasn't been posted. It leaves the turn, the time left and
-  the scores as they were, and keeps a draft exactly when the new errand allows it. A refused one
-  leaves the game as it was, along with the errands to come.
-- **Points.** Hyphens aside, an accepted guess earns its side 3 points if it has all of the errand's
-  key words, 1 if it has some, and otherwise none. A regular plural or singular counts as the word,
-  and "T.V." is the word TV. A guess with more key words than the errand is refused, even if it has
-  them all, as "feed the big cat" is for "feed the cat". Nothing else changes the players' points,
-  until a new game or an empty room clears them. In a wild game, neither score is negative, and the
-  two add up to 3 for each finished round.
-- **Hyphens.** An accepted guess is judged a second time, with every hyphen between two letters left
-  out of both errand and guess. It earns the better verdict, unless that reading would refuse it. If
-  only such hyphens set it apart from the errand, it always earns 3 points.
+The compiler proves these rules for every input, from the point where a move is handed to the game
+to the point where a screen is queued for a player.
 
-Plurals and singulars go by their endings alone, and need three letters. So CAFE counts for CAVES,
-but AX doesn't for AXES. The proofs trust two lists: the little words in src/word.stet, and
-the false singulars in src/plural.stet, such as ROS for ROSES.
+- **Notes.** In the writer's turn, a note that fits is refused exactly when it has a forbidden word.
+- **Trails.** In the snails' turn, a trail is accepted exactly when it's connected and a hungry
+  snail has room for it. Wild snails eat as described above.
+- **Delivery.** Each square on a trail arrives as slime, and every other letter is shown just where
+  it was written.
+- **Secrets.** During a round, the screens, `who` and refused moves tell guessers and onlookers
+  nothing of the errand or the note, but for the remains and the number of key words.
+- **Turns.** Players move only in their own role and turn, and a team game ends only when both teams
+  have had all of their turns. A start or a redeal is accepted exactly when its rules allow it.
+- **Points.** An accepted guess earns its side the 3, 1 or 0 points that its words deserve. In a
+  wild game, the two scores add up to 3 for each finished round.
 
-The proofs start at a move that has been handed to the game, and stop at a player's queue of output.
-Only tested:
-- Reading a line into a command, and handing it to the game under the right name.
-- That the game accepts every well-formed guess in the guessers' turn.
-- That each player gets the right screen for the turn, and that the writer and the snails are shown
-  the round's errand.
-- That the line of writers stays in order of who has waited longest, in either kind of game.
-- Which kind a plain `start` means, the advice in a refused one, and telling everyone that a game
-  was dropped.
-- That wild snails draw their starts and ties evenly, and afresh in each round.
-- Writing out a wild round's trails and scores, and naming the winner.
-- Reading the host's options and list, leaving out its comments, and dealing the errands, at a start
-  or a redeal.
-- Offering a redeal, announcing it, and telling the writer that a draft was dropped.
-- That a screen is shown whenever it changes, that talk goes to its audience, and that each queue
-  reaches its connection.
-- That no other line gives a secret away. Random play in two rooms with different secrets compares
-  all that guessers and onlookers are sent. Guessers' lines are also compared with and without a
-  newcomer.
-- The one-line helpers that the claims share with the code, such as `Game.turn` and `Game.score`.
-- The words around the grids, the clock, picking a newcomer's team, moving on at `done` or when
-  players leave, players who act at once, and the limits.
+The proofs trust the lists of little words and of false singulars, such as ROS for ROSES, and a few
+one-line helpers, such as `Game.turn`. They don't cover a call that panics, as one would on an
+overflow or a bad index. A panic in a command ends only that player's connection.
+`stet prove --list-claims` gives every claim in full.
 
-Overflow and indexes are checked at run time. A panic in a command ends only that player's
-connection.
+The rest is only tested. Tests check how commands, options and the list are read, how errands are
+dealt, and how the clock runs. They check that every well-formed guess is accepted, that writers
+keep their order, and that wild snails draw fairly. They also check that each player is sent the
+right screens and talk, in the right words, and that no other line gives a secret away. Connections,
+their limits and players who act at once are only tested too.
 
 ## The code
 
-In src/, `grid`, `errand`, `deck`, `note`, `snails` and `wild` each hold one part of the rules.
-`round` and `game` put them in order. `command` reads what players type, `screen` words what they
-see, `room` decides who is told what, `talk` handles one connection, and `pace` limits its speed.
-`secrecy` proves that secrets are kept, and src/proofs/ has the other modules' lemmas. test/run.stet
-plays on the built server.
+The modules are in src/, with their tests beside them.
+
+- `word`, `plural`, `errand` and `deck` read the errands, and `verdict` judges a guess.
+- `grid`, `note`, `snails` and `wild` have the rules of writing and eating.
+- `round` and `game` put those rules in order.
+- `command` reads what players type, `screen` words what they see, and `room` decides who is told
+  what. `talk` handles one connection, and `pace` limits its speed.
+- `secrecy` proves that secrets are kept, and src/proofs/ has the other modules' lemmas.
+
+The tests in src/main.tests and src/scenes/ play on a simulated network, and test/run.stet plays on
+the built server. To check everything, run `stet prove` and then `stet test --scripts`.
